@@ -1,0 +1,121 @@
+// Goes from a boundary to its mark and back, without walking the whole text each time.
+import ./counting {
+  Counting, Document, Mark, counts_everything, is_mark_of, line_at, marks_rise, offset_at,
+}
+
+// A ruler keeps the mark of every 32nd boundary, so it's small, and a long line costs no extra.
+const stride = 32
+
+pub type Ruler {
+  pub readonly document: read Document,
+  pub readonly counting: Counting,
+  checkpoints: List<Mark>,
+}
+  claim @checkpoints.size == @document.chars.size / stride + 1
+  claim every index, mark in @checkpoints { is_mark_of(@document, @counting, index * stride, mark) }
+
+// Why a mark belongs to no boundary. Each number is the index of a character.
+pub type Miss = before_start | inside(Int) | past_line_end(line_feed: Int) | past_file_end
+
+pub fn Ruler.new(document: Document, counting: Counting) -> Ruler {
+  claim identical(result.document, document) and result.counting == counting
+
+  var mark = Mark { line: 0, offset: 0 }
+  var checkpoints: List<Mark> = [mark]
+  for at in 0..document.chars.size {
+    invariant is_mark_of(document, counting, at, mark)
+    invariant checkpoints.size == at / stride + 1
+    invariant every index, kept in checkpoints {
+      is_mark_of(document, counting, index * stride, kept)
+    }
+
+    mark = counting.step(document, at, mark)
+    if (at + 1) % stride == 0 { checkpoints.push(mark) }
+  }
+
+  Ruler { document, counting, checkpoints }
+}
+
+pub fn Ruler.last_boundary(self) -> Int { @document.chars.size }
+
+pub fn Ruler.mark(self, boundary: Int) -> Mark {
+  require 0 <= boundary <= @last_boundary()
+  claim is_mark_of(@document, @counting, boundary, result)
+
+  checkpoint = boundary / stride
+  var mark = @checkpoints[checkpoint]
+  for at in checkpoint * stride..boundary {
+    invariant is_mark_of(@document, @counting, at, mark)
+
+    mark = @counting.step(@document, at, mark)
+  }
+
+  mark
+}
+
+// Returns the boundary that has this mark. Where uncounted characters give several the same mark,
+// it's the last, so that an accent stays with its letter, unless that would split a CR LF.
+pub fn Ruler.find(self, mark: Mark) -> Int {
+  // The answer has exactly this mark, and a mark is only refused if no boundary has it.
+  claim if succeeds {
+    0 <= result <= @last_boundary() and is_mark_of(@document, @counting, result, mark)
+  }
+
+  claim if fails {
+    every boundary in 0..=@last_boundary() { not is_mark_of(@document, @counting, boundary, mark) }
+  }
+
+  boundary = @last_up_to(mark) else fail Miss.before_start
+  if @mark(boundary) != mark {
+    prove every earlier in 0..=boundary { not is_mark_of(@document, @counting, earlier, mark) } by {
+      marks_rise(@document, @counting, earlier, boundary)
+    }
+
+    fail @miss_after(boundary)
+  }
+
+  if @document.is_crlf_at(boundary - 1) and @mark(boundary - 1) == mark { return boundary - 1 }
+  boundary
+}
+
+// Explains a mark that's after this boundary's, and before the next one's.
+pub fn Ruler.miss_after(self, boundary: Int) -> Miss {
+  require 0 <= boundary <= @last_boundary()
+
+  if boundary == @last_boundary() { return :past_file_end }
+  if @counting.by_line and @document.chars[boundary] == '\n' { return :past_line_end(boundary) }
+  :inside(boundary)
+}
+
+// Returns the last boundary whose mark isn't after this one, or none if it has a negative number.
+pub fn Ruler.last_up_to(self, mark: Mark) -> Int? {
+  claim (result is none) == (mark.line < 0 or mark.offset < 0)
+  claim if result is some(last) {
+    0 <= last <= @last_boundary()
+      and not @is_past(last, mark)
+      and every later in last + 1..=@last_boundary() { @is_past(later, mark) }
+  }
+
+  if mark.line < 0 or mark.offset < 0 { return none }
+  var low = 0, high = @last_boundary()
+  while low < high {
+    invariant 0 <= low <= high <= @last_boundary()
+    invariant not @is_past(low, mark)
+    invariant high == @last_boundary() or @is_past(high + 1, mark)
+
+    middle = (low + high + 1) / 2
+    if mark.is_before(@mark(middle)) { high = middle - 1 } else { low = middle }
+  }
+
+  prove every later in low + 1..=@last_boundary() { @is_past(later, mark) } by {
+    marks_rise(@document, @counting, low + 1, later)
+  }
+
+  low
+}
+
+pub spec fn Ruler.is_past(self, boundary: Int, mark: Mark) -> Bool {
+  line = line_at(@document, @counting, boundary)
+  line > mark.line
+    or (line == mark.line and offset_at(@document, @counting, boundary) > mark.offset)
+}
