@@ -1,0 +1,185 @@
+// Reads and writes positions and ranges in one convention, for one text.
+import ./convention { Convention, Numbering }
+import ./counting {
+  Counting, Document, Mark, counts_everything, is_mark_of, line_at, marks_rise, offset_at,
+}
+import ./places { Place, Position }
+import ./ruler { Miss, Ruler }
+
+pub data Locator { ruler: Ruler, numbering: Numbering }
+
+// A place as boundaries, which no convention affects.
+pub data Span { start: Int, end: Int? }
+
+pub type Problem =
+  | wrong_form(Position)  // It has a line and shouldn't, or the other way around.
+  | missed(Position, Miss)
+  | reversed
+  | no_last_char  // A range ends before anything that's counted, so an inclusive end has no name.
+
+pub fn Locator.new(document: Document, convention: Convention) -> Locator {
+  claim identical(result.ruler.document, document) and result.convention() == convention
+
+  Locator { ruler: Ruler(document, convention.counting), numbering: convention.numbering }
+}
+
+pub fn Locator.convention(self) -> Convention {
+  Convention { counting: @ruler.counting, numbering: @numbering }
+}
+
+pub fn Span.fits(self, size: Int) -> Bool { 0 <= @start <= (@end else @start) <= size }
+
+pub fn Locator.write(self, span: Span) -> Place {
+  require span.fits(@ruler.last_boundary())
+  claim if succeeds { @names_span(result, span) }
+
+  start = @write_position(span.start)
+  end = span.end else return Place { start, end: none }
+  Place { start, end: @write_end(end) else fail Problem.no_last_char }
+}
+
+pub fn Locator.read(self, place: Place) -> Span {
+  // What's read is never a nearby place: it has exactly the position or range that was given.
+  claim if succeeds {
+    result.fits(@ruler.last_boundary()) and @names_span(place, result)
+  }
+
+  start = @read_position(place.start)
+  end = @read_end(place.end else return Span { start, end: none })
+  if end < start { fail Problem.reversed }
+  Span { start, end }
+}
+
+pub fn Locator.write_position(self, boundary: Int) -> Position {
+  require 0 <= boundary <= @ruler.last_boundary()
+  claim @names(result, boundary)
+
+  @position_of(@ruler.mark(boundary))
+}
+
+pub fn Locator.read_position(self, position: Position) -> Int {
+  claim if succeeds {
+    0 <= result <= @ruler.last_boundary() and @names(position, result)
+  }
+
+  claim if fails {
+    every boundary in 0..=@ruler.last_boundary() { not @names(position, boundary) }
+  }
+
+  mark = @mark_of(position)
+  @ruler.find(mark) catch miss { fail Problem.missed(position, miss) }
+}
+
+pub fn Locator.write_end(self, end: Int) -> Position? {
+  require 0 <= end <= @ruler.last_boundary()
+  claim every position: Position { (result == position) == @names_end(position, end) }
+
+  after = @ruler.mark(end)
+  if @numbering.end == :after { return @position_of(after) }
+
+  for last in reverse 0..end {
+    invariant @last_counted(end) == @last_counted(last)
+    invariant is_mark_of(@ruler.document, @ruler.counting, last, after)
+
+    mark = @ruler.mark(last)
+    if mark == after { continue }
+    if @numbering.end == :last_char or mark.line != after.line { return @position_of(mark) }
+    return @position_of(Mark { line: after.line, offset: after.offset - 1 })
+  }
+
+  none
+}
+
+fn Locator.read_end(self, position: Position) -> Int {
+  claim if succeeds {
+    0 <= result <= @ruler.last_boundary() and @names_end(position, result)
+  }
+
+  if @numbering.end == :after { return @read_position(position) }
+
+  // The position is in the range's last character, but it has to be the right part of it.
+  last = @ruler.last_up_to(@mark_of(position)) else fail Problem.missed(position, :before_start)
+  if last < @ruler.last_boundary() {
+    end = @read_position(@write_position(last + 1))
+    if @write_end(end) == position { return end }
+  }
+
+  fail Problem.missed(position, @ruler.miss_after(last))
+}
+
+fn Locator.position_of(self, mark: Mark) -> Position {
+  Position {
+    line: if @ruler.counting.by_line { mark.line + @numbering.first_line } else { none },
+    offset: mark.offset + @numbering.first_offset,
+  }
+}
+
+fn Locator.mark_of(self, position: Position) -> Mark {
+  if (position.line is not none) != @ruler.counting.by_line { fail Problem.wrong_form(position) }
+  line = position.line else @numbering.first_line
+  if line < @numbering.first_line or position.offset < @numbering.first_offset {
+    fail Problem.missed(position, :before_start)
+  }
+
+  Mark { line: line - @numbering.first_line, offset: position.offset - @numbering.first_offset }
+}
+
+// The rest defines what a position means, for the claims.
+
+pub spec fn Locator.names_span(self, place: Place, span: Span) -> Bool {
+  if not @names(place.start, span.start) { return false }
+  end = span.end else return place.end is none
+  place.end is some(position) and @names_end(position, end)
+}
+
+pub spec fn Locator.names(self, position: Position, boundary: Int) -> Bool {
+  @is_numbered(position, @line(boundary), @offset(boundary))
+}
+
+pub spec fn Locator.names_end(self, position: Position, end: Int) -> Bool {
+  last = @last_counted(end)
+  match @numbering.end {
+    :after => @names(position, end)
+    :last_char => last >= 0 and @names(position, last)
+    :last_unit => last >= 0
+      and if @line(last) == @line(end) {
+        @is_numbered(position, @line(end), @offset(end) - 1)
+      } else {
+        @names(position, last)  // A line feed is one unit long.
+      }
+  }
+}
+
+// The index of the last character before `end` that adds to the count, or -1.
+spec fn Locator.last_counted(self, end: Int) -> Int {
+  if end <= 0 { return -1 }
+  if @line(end - 1) != @line(end) or @offset(end - 1) != @offset(end) { return end - 1 }
+  @last_counted(end - 1)
+}
+
+spec fn Locator.is_numbered(self, position: Position, line: Int, offset: Int) -> Bool {
+  position.offset == offset + @numbering.first_offset and match position.line {
+    some(number) => @ruler.counting.by_line and number == line + @numbering.first_line
+    none => not @ruler.counting.by_line
+  }
+}
+
+spec fn Locator.line(self, boundary: Int) -> Int {
+  line_at(@ruler.document, @ruler.counting, boundary)
+}
+
+spec fn Locator.offset(self, boundary: Int) -> Int {
+  offset_at(@ruler.document, @ruler.counting, boundary)
+}
+
+// If every character is counted, a position can't mean two places.
+pub proof fn names_only_one(locator: Locator, position: Position, a: Int, b: Int) {
+  require 0 <= a <= locator.ruler.last_boundary() and 0 <= b <= locator.ruler.last_boundary()
+  claim if counts_everything(locator.ruler.counting)
+      and locator.names(position, a)
+      and locator.names(position, b) {
+    a == b
+  }
+
+  marks_rise(locator.ruler.document, locator.ruler.counting, min(a, b), max(a, b))
+}
