@@ -175,6 +175,8 @@ spec fn Locator.offset(self, boundary: Int) -> Int {
 // If every character is counted, a position can't mean two places.
 pub proof fn names_only_one(locator: Locator, position: Position, a: Int, b: Int) {
   require 0 <= a <= locator.ruler.last_boundary() and 0 <= b <= locator.ruler.last_boundary()
+
+  about locator.names(position, a), locator.names(position, b)
   claim if counts_everything(locator.ruler.counting)
       and locator.names(position, a)
       and locator.names(position, b) {

@@ -1,0 +1,89 @@
+// These tests run the real main on a simulated machine.
+import server/scenarios { CommandResult, run_command, write_file }
+import ./texts { widths_table }
+
+fn with_tool(scene: fn()) {
+  files = [
+    ("lf", "\tcafé 😀 end\nsecond 語 line\n"),
+    ("crlf", "\u{feff}ab\r\ne\u{301}x\r\n"),
+    ("empty", ""),
+    ("widths", widths_table),
+  ]
+  scenarios.run(main, autostart: false, files: files.map(x => (x.0, x.1.bytes)), scene)
+}
+
+fn answered(stdout: Str) -> CommandResult { CommandResult { stdout } }
+fn troubled(stdout: Str) -> CommandResult { CommandResult { exit_code: 1, stdout } }
+
+fn refused(message: Str) -> CommandResult {
+  CommandResult { exit_code: 2, stderr: "textpos: {message}\n" }
+}
+
+test "convert gives a place in each unit" with scenarios {
+  with_tool(() => {
+    command = "convert lf 0:9-0:12 1:8 --widths widths --from line:utf16 --to"
+    expect run_command("{command} byte") == answered("0:9-0:12\t12-15\n1:8\t26\n")
+    expect run_command("{command} line@1:char@1") == answered("0:9-0:12\t1:9-1:12\n1:8\t2:9\n")
+    expect run_command("{command} line:column") == answered("0:9-0:12\t0:16-0:19\n1:8\t1:9\n")
+    expect run_command("{command} line:column,tabs=2")
+      == answered("0:9-0:12\t0:10-0:13\n1:8\t1:9\n")
+    expect run_command("convert empty --from byte --to line:char 0") == answered("0\t0:0\n")
+  })
+}
+
+test "convert reads standard input if it's given no places" with scenarios {
+  with_tool(() => {
+    expect run_command("convert lf --from byte --to char", input: "6\r\n\r\n11-12\r\n")
+      == answered("6\t5\n11-12\t7-8\n")
+  })
+}
+
+test "convert says what's wrong with each place, and answers the others" with scenarios {
+  with_tool(() => {
+    expect run_command("convert lf --from line@1:utf16 --to byte 1:7 1:13 4:0 0:0 5 1:2-1:1 1:6")
+      == troubled("""
+        1:7\t-\t1:7 is inside U+1F600, between 1:6 and 1:8
+        1:13\t-\t1:13 is past the end of its line, at 1:12
+        4:0\t-\t4:0 is past the end of the file, at 3:0
+        0:0\t-\t0:0 is out of range, since counting starts at 1:0
+        5\t-\t5 has the wrong form, since line@1:utf16 takes LINE:OFFSET
+        1:2-1:1\t-\tthe range ends before it starts
+        1:6\t7
+
+        """)
+    expect run_command("convert lf --widths widths --from line:column --to byte 0:3")
+      == troubled("0:3\t-\t0:3 is inside a tab, between 0:0 and 0:8\n")
+  })
+}
+
+test "an answer that wouldn't convert back is marked" with scenarios {
+  with_tool(() => {
+    inexact = "inexact: it's beside a character that isn't counted"
+    expect run_command("convert crlf --from char --to line:char 4") == answered("4\t0:4\n")
+    expect run_command("convert crlf --from char --to char,crlf=1,bom=0 0 1 3 4 5")
+      == troubled("0\t0\t{inexact}\n1\t0\n3\t2\n4\t2\t{inexact}\n5\t3\n")
+    expect run_command("convert crlf --widths widths --from char --to line:column 6 7")
+      == troubled("6\t1:1\t{inexact}\n7\t1:1\n")
+  })
+}
+
+test "input that can't be used is refused before anything is printed" with scenarios {
+  with_tool(() => {
+    write_file("latin1", [u8(0xE9)])
+    write_file("bad", "41 1\n42\n")
+    expect run_command("convert missing --from byte --to char 0")
+      == refused("\"missing\": no such file or folder")
+    expect run_command("convert latin1 --from byte --to char 0")
+      == refused("\"latin1\": it isn't UTF-8 text")
+    expect run_command("convert lf --from utf8 --to char 0")
+      == refused("--from: the unit has to be byte, utf16, char or column")
+    expect run_command("convert lf --from byte --to line:column 0")
+      == refused("--to: columns need a table of widths, so add --widths FILE")
+    expect run_command("convert lf --widths bad --from byte --to char 0")
+      == refused("bad, line 2: expected code points and a width, as in 0300..036F 0")
+    expect run_command("convert lf --from byte --to char 0 x")
+      == refused("\"x\" isn't {place_forms}")
+    expect run_command("convert lf --from byte --to char", input: "0\nx")
+      == refused("standard input, line 2: expected {place_forms}")
+  })
+}

@@ -1,0 +1,54 @@
+// Words the tool's answers.
+import ./convert { Answer }
+import ./locator { Locator, Problem }
+import ./places { Place, Position }
+import ./ruler { Miss }
+import ./widths { code_name }
+
+// The lines to print, and whether any of them reports trouble.
+pub type Report { pub readonly text: Text = "", pub readonly has_trouble: Bool = false }
+
+pub fn Report.new() -> Report { Report {} }
+
+// Each place gets a line of fields with tabs between: the place, its answer or -, and any trouble.
+pub fn Report.add_answer(edit self, place: Place, answer: Answer) {
+  if answer.is_exact { return @text.add("{place}\t{answer.place}\n") }
+  @add_trouble("{place}\t{answer.place}\tinexact: it's beside a character that isn't counted")
+}
+
+pub fn Report.add_refusal(edit self, place: Place, reason: Str) {
+  @add_trouble("{place}\t-\t{reason}")
+}
+
+fn Report.add_trouble(edit self, line: Str) {
+  @text.add("{line}\n")
+  @has_trouble = true
+}
+
+// `locator` is the one that the place was read with.
+pub fn explain(locator: Locator, problem: Problem) -> Text {
+  match problem {
+    :wrong_form(position) => {
+      form = if locator.ruler.counting.by_line { "LINE:OFFSET" } else { "an offset with no line" }
+      "{position} has the wrong form, since {locator.convention().name()} takes {form}"
+    }
+    :missed(position, miss) => "{position} is {explain_miss(locator, miss)}"
+    :reversed => "the range ends before it starts"
+    :no_last_char => "an empty range at the start of the file has no inclusive end"
+  }
+}
+
+fn explain_miss(locator: Locator, miss: Miss) -> Text {
+  match miss {
+    :before_start => "out of range, since counting starts at {locator.write_position(0)}"
+    :inside(at) => {
+      char = locator.ruler.document.chars[at]
+      name = if char == '\t' { "a tab" } else { code_name(Int(char)) }
+      "inside {name}, between {locator.write_position(at)} and {locator.write_position(at + 1)}"
+    }
+    :past_line_end(line_feed) => "past the end of its line, at {locator.write_position(line_feed)}"
+    :past_file_end => {
+      "past the end of the file, at {locator.write_position(locator.ruler.last_boundary())}"
+    }
+  }
+}
