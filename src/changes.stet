@@ -1,0 +1,93 @@
+// What an edit does to a text, and to the places in it.
+import ./locator { Span }
+
+// Replaces the characters between two boundaries. `line_number` is its line in the list of edits.
+pub data Change { start: Size, end: Size, inserted: List<Char>, line_number: Int }
+  where start <= end
+
+// Where a position ends up when text is inserted exactly at it.
+pub type Side = before | after
+
+// Each case but the first has the line number of the first edit that caused it.
+pub type Fate =
+  | kept(Span)
+  | changed(Span, line_number: Int)  // The range is still there, but its text was edited.
+  | lost(line_number: Int)  // The position, or an end of the range, was inside replaced text.
+
+pub fn Change.apply(self, edit chars: List<Char>) {
+  require @end <= chars.size
+  claim chars == @applied_to(old chars)
+
+  chars.replace_range(@start, @end, @inserted)
+}
+
+pub fn carry(span: Span, changes: [Change], side: Side) -> Fate {
+  var current = span, first_change: Int? = none
+  for change in changes {
+    if first_change is none and change.alters(current) { first_change = change.line_number }
+    current = change.carry_span(current, side) else return :lost(change.line_number)
+  }
+
+  if first_change is some(line_number) { :changed(current, line_number) } else { :kept(current) }
+}
+
+// Text that's inserted at either end of a range stays outside it. An empty range moves as a
+// position does.
+pub fn Change.carry_span(self, span: Span, side: Side) -> Span? {
+  end = span.end else return Span { start: try @carry_boundary(span.start, side), end: none }
+  is_empty = span.start == end
+  Span {
+    start: try @carry_boundary(span.start, if is_empty { side } else { :after }),
+    end: try @carry_boundary(end, if is_empty { side } else { :before }),
+  }
+}
+
+fn Change.carry_boundary(self, boundary: Int, side: Side) -> Int? {
+  if @start < boundary < @end { return none }
+  is_insertion_here = @start == boundary == @end
+  stays = if is_insertion_here { side == :before } else { boundary <= @start }
+  if stays { boundary } else { boundary - (@end - @start) + @inserted.size }
+}
+
+pub fn Change.alters(self, span: Span) -> Bool {
+  end = span.end else return false
+  span.start < @end and @start < end and (@start < @end or not @inserted.is_empty())
+}
+
+spec fn Change.applied_to(self, chars: [Char]) -> [Char] {
+  if @end > chars.size { chars } else { chars[..@start] + @inserted + chars[@end..] }
+}
+
+// A position is lost only if it's inside the replaced text. Otherwise it still has all the same
+// text on one side of it.
+pub proof fn position_keeps_its_text(chars: [Char], change: Change, boundary: Size, side: Side) {
+  require change.end <= chars.size and boundary <= chars.size
+
+  spec edited = change.applied_to(chars)
+  claim match change.carry_span(Span { start: boundary, end: none }, side) {
+    none => change.start < boundary < change.end
+    some(moved) => 0 <= moved.start <= edited.size
+      and ((boundary <= change.start and edited[..moved.start] == chars[..boundary])
+        or (boundary >= change.end and edited[moved.start..] == chars[boundary..]))
+  }
+}
+
+// A range is never turned around, and it covers the same text unless the edit is said to alter it.
+pub proof fn range_keeps_its_text(
+  chars: [Char],
+  change: Change,
+  start: Size,
+  end: Size,
+  side: Side,
+) {
+  require change.end <= chars.size and start <= end <= chars.size
+
+  spec edited = change.applied_to(chars)
+  claim match change.carry_span(Span { start, end }, side) {
+    none => change.start < start < change.end or change.start < end < change.end
+    some(moved) => moved.end is some(moved_end)
+      and 0 <= moved.start <= moved_end <= edited.size
+      and (change.alters(Span { start, end })
+        or edited[moved.start..moved_end] == chars[start..end])
+  }
+}

@@ -1,0 +1,58 @@
+fn change(start: Size, end: Size, text: Str, line_number: Int = 1) -> Change {
+  Change { start, end, inserted: text.char_list(), line_number }
+}
+
+fn at(start: Int, end: Int? = none) -> Span { Span { start, end } }
+
+test "a position at an edge of replaced text stays at that edge" {
+  side = each(Side.all)
+  expect carry(at(2), [change(2, 5, "x")], side) == :kept(at(2))
+  expect carry(at(5), [change(2, 5, "x")], side) == :kept(at(3))
+  expect carry(at(each(3, 4)), [change(2, 5, "x")], side) == :lost(1)
+}
+
+test "an insertion at a position or an empty range goes on the chosen side" {
+  expect carry(at(2), [change(2, 2, "xy")], :before) == :kept(at(2))
+  expect carry(at(2), [change(2, 2, "xy")], :after) == :kept(at(4))
+  expect carry(at(2, 2), [change(2, 2, "xy")], :before) == :kept(at(2, 2))
+  expect carry(at(2, 2), [change(2, 2, "xy")], :after) == :kept(at(4, 4))
+}
+
+test "a range doesn't grow at its ends, and reports the first edit inside it" {
+  side = each(Side.all)
+  expect carry(at(2, 4), [change(4, 4, "x"), change(2, 2, "y")], side) == :kept(at(3, 5))
+  expect carry(at(2, 4), [change(3, 3, "")], side) == :kept(at(2, 4))
+  expect carry(at(2, 4), [change(3, 3, "x", 7), change(2, 5, "", 8)], side) == :changed(at(2, 2), 7)
+  expect carry(at(2, 4), [change(3, 3, "x", 7), change(4, 6, "", 8)], side) == :lost(8)
+}
+
+// No character is used twice, so each can be found again by searching for it.
+test "after many edits, a range that's kept has the same characters" (
+  steps: List<(u8, u8, u8)>,
+  side: Side,
+) {
+  original = "abcdefghijklmnopqrstuvwxyz".char_list()
+  var chars = copy original, changes = List<Change>()
+  for (place, removed, added) in steps {
+    start = Int(place) % (chars.size + 1)
+    step = change(start, min(start + Int(removed) % 3, chars.size), "_".repeat(Int(added) % 3))
+    step.apply(edit chars)
+    changes.push(step)
+  }
+
+  for start in 0..original.size - 2 {
+    word = original[start..start + 3]
+    fate = carry(at(start, start + 3), changes, side)
+    found = chars.find(word[0])
+    if fate is :kept(span) {
+      expect chars[span.start..try span.end] == word
+    } else if found is some(index) and chars.slice(index, index + 3) == word {
+      // An insertion was undone.
+      expect fate == :changed(at(index, index + 3), try first_change(fate))
+    }
+  }
+}
+
+fn first_change(fate: Fate) -> Int? {
+  if fate is :changed(_, line_number) { line_number } else { none }
+}
