@@ -1,7 +1,10 @@
 // What each command does, once its inputs have been read.
+import ./changes { Change, Fate, Side, carry }
 import ./convention { Convention }
-import ./convert { convert }
+import ./convert { convert, express }
 import ./counting { Document }
+import ./entries { BadEntry }
+import ./excerpts { Excerpt }
 import ./locator { Locator }
 import ./places { Place }
 import ./report { Report, explain }
@@ -25,4 +28,64 @@ pub fn convert_all(
   }
 
   report
+}
+
+pub data Carrying { source: Convention, edits_in: Convention, target: Convention, side: Side }
+
+// Fails with BadEntry if an edit can't be made, since no answer would then be right.
+pub fn carry_all(document: Document, how: Carrying, edits: [Excerpt], places: [Place]) -> Report {
+  (edited, changes) = make_edits(document, how.edits_in, edits)
+  reader = Locator(document, how.source)
+  writer = Locator(edited, how.target)
+  var report = Report()
+  for place in places {
+    add_fate(
+      edit report,
+      place,
+      carry(reader.read(place), changes, how.side),
+      writer,
+    ) catch problem {
+      report.add_refusal(place, explain(reader, problem))
+    }
+  }
+
+  report
+}
+
+// Each edit's place is read in the text that the edits before it left.
+fn make_edits(
+  take document: Document,
+  convention: Convention,
+  edits: [Excerpt],
+) -> (Document, List<Change>) {
+  var changes = List<Change>()
+  for excerpt in edits {
+    change = read_change(Locator(document, convention), excerpt)
+    change.apply(edit document.chars)
+    changes.push(change)
+  }
+
+  (document, changes)
+}
+
+fn read_change(locator: Locator, excerpt: Excerpt) -> Change {
+  line_number = excerpt.line_number
+  span = locator.read(excerpt.place) catch problem {
+    fail BadEntry { line_number, reason: explain(locator, problem) }
+  }
+
+  Change { start: span.start, end: span.end else span.start, inserted: excerpt.chars, line_number }
+}
+
+fn add_fate(edit report: Report, place: Place, fate: Fate, writer: Locator) {
+  match fate {
+    :kept(span) => report.add_answer(place, express(writer, span))
+    :changed(span, line_number) => report.add_answer(
+      place,
+      express(writer, span),
+      warning: "changed: the edit on line {line_number} altered its text",
+    )
+    :lost(line_number) =>
+      report.add_refusal(place, "lost: the edit on line {line_number} replaced the text around it")
+  }
 }

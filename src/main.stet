@@ -2,10 +2,12 @@
 import cli
 import io
 import system
-import ./commands
+import ./changes { Side }
+import ./commands { Carrying }
 import ./convention { Convention }
 import ./counting { Document }
 import ./entries { BadEntry }
+import ./excerpts
 import ./places { Place, place_forms }
 import ./report { Report }
 import ./widths { Widths }
@@ -18,9 +20,13 @@ import ./widths { Widths }
 // A CONVENTION is UNIT or line:UNIT, where UNIT is byte, utf16, char or column. Put @1 after a part
 // that counts from 1. Options follow commas: tabs=N, tabs=fixed-N, crlf=1, bom=0, end=last-unit and
 // end=last-char. For example, line@1:column@1,tabs=4.
+//
+// EDITS has a place and its new text on each line, as in 3:5-3:9 word or 3:5 "a JSON string".
 type Command =
   // convert places to another convention
   | convert(file: cli.File, places: List<Text>, ConvertOptions)
+  // find where places are after a list of edits
+  | carry(file: cli.File, edits: cli.File, places: List<Text>, CarryOptions)
 
 data ConvertOptions {
   source: Text,       // how the places are counted
@@ -28,10 +34,26 @@ data ConvertOptions {
   widths: cli.File?,  // the table of character widths, which columns need
 }
 
+data CarryOptions {
+  source: Text,         // how the places are counted
+  edits_in: Text?,      // how the edits are counted, if not as --from says
+  target: Text?,        // how to count the answers, if not as --from says
+  side: Side = :after,  // where a position goes when text is inserted exactly at it
+  widths: cli.File?,    // the table of character widths, which columns need
+}
+
 Command is cli.Cli
 
 ConvertOptions is cli.Cli {
   source as "--from CONVENTION", target as "--to CONVENTION", widths as "--widths FILE"
+}
+
+CarryOptions is cli.Cli {
+  source as "--from CONVENTION",
+  edits_in as "--edits-in CONVENTION",
+  target as "--to CONVENTION",
+  side as "--side",
+  widths as "--widths FILE"
 }
 
 type BadInput { message: Text }
@@ -52,6 +74,7 @@ fn main() -> u8 {
 fn run(command: Command) -> Report {
   match command {
     :convert(file, places, options) => run_convert(file, places, options)
+    :carry(file, edits, places, options) => run_carry(file, edits, places, options)
   }
 }
 
@@ -60,6 +83,26 @@ fn run_convert(file: cli.File, places: [Text], options: ConvertOptions) -> Repor
   target = read_convention("--to", options.target, options.widths)
   document = read_document(file, options.widths)
   commands.convert_all(document, source, target, read_places(places))
+}
+
+fn run_carry(file: cli.File, edits: cli.File, places: [Text], options: CarryOptions) -> Report {
+  how = Carrying {
+    source: read_convention("--from", options.source, options.widths),
+    edits_in: read_convention("--edits-in", options.edits_in else options.source, options.widths),
+    target: read_convention("--to", options.target else options.source, options.widths),
+    side: options.side,
+  }
+
+  document = read_document(file, options.widths)
+  edit_list = io.read_text(edits.path())
+  commands.carry_all(
+    document,
+    how,
+    excerpts.parse(edit_list),
+    read_places(places),
+  ) catch BadEntry(bad) {
+    fail bad_line(edits.text(), bad)
+  }
 }
 
 fn read_convention(option: Str, name: Str, widths: cli.File?) -> Convention {

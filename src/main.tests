@@ -87,3 +87,45 @@ test "input that can't be used is refused before anything is printed" with scena
       == refused("standard input, line 2: expected {place_forms}")
   })
 }
+
+test "carry reads each edit in the text that the ones before it left" with scenarios {
+  with_tool(() => {
+    write_file("edits", "0:0 " + `"😀\n"` + "\n1:1-1:5 tea\n")
+    expect run_command("carry lf edits --from line:utf16 0:9-0:12 1:7")
+      == answered("0:9-0:12\t1:8-1:11\n1:7\t2:7\n")
+    expect run_command("carry lf edits --from byte --edits-in line:utf16 --to char 12-15")
+      == answered("12-15\t9-12\n")
+    expect run_command("carry lf edits --from line:utf16 0:0") == answered("0:0\t1:0\n")
+    expect run_command("carry lf edits --from line:utf16 --side before 0:0")
+      == answered("0:0\t0:0\n")
+    expect run_command("carry lf empty --from byte 6") == answered("6\t6\n")
+  })
+}
+
+test "carry reports places that an edit lost or changed" with scenarios {
+  with_tool(() => {
+    write_file("edits", "# Rename it.\n1-5 tea\n")
+    expect run_command("carry lf edits --from utf16 3 1-5 7") == troubled("""
+      3\t-\tlost: the edit on line 2 replaced the text around it
+      1-5\t1-4\tchanged: the edit on line 2 altered its text
+      7\t-\t7 is inside U+1F600, between 6 and 8
+
+      """)
+  })
+}
+
+test "carry follows an edit that changes a line ending" with scenarios {
+  with_tool(() => {
+    write_file("edits", `0:3-0:4 ""` + "\n" + `1:3-2:0 ""`)
+    expect run_command("carry crlf edits --from line:char --to char 0:4 1:2 2:0")
+      == answered("0:4\t3\n1:2\t6\n2:0\t7\n")
+  })
+}
+
+test "an edit that splits a character stops the run" with scenarios {
+  with_tool(() => {
+    write_file("edits", "0 x\n8-9 y\n")
+    expect run_command("carry lf edits --from utf16 0")
+      == refused("edits, line 2: 8 is inside U+1F600, between 7 and 9")
+  })
+}

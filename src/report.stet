@@ -11,9 +11,15 @@ pub type Report { pub readonly text: Text = "", pub readonly has_trouble: Bool =
 pub fn Report.new() -> Report { Report {} }
 
 // Each place gets a line of fields with tabs between: the place, its answer or -, and any trouble.
-pub fn Report.add_answer(edit self, place: Place, answer: Answer) {
-  if answer.is_exact { return @text.add("{place}\t{answer.place}\n") }
-  @add_trouble("{place}\t{answer.place}\tinexact: it's beside a character that isn't counted")
+pub fn Report.add_answer(edit self, place: Place, answer: Answer, warning: Str? = none) {
+  var warnings = List<Text>()
+  if warning is some(given) { warnings.push(given) }
+  if not answer.is_exact {
+    warnings.push("inexact: it's beside a character that isn't counted")
+  }
+
+  if warnings.is_empty() { return @text.add("{place}\t{answer.place}\n") }
+  @add_trouble("{place}\t{answer.place}\t{warnings.join("; ")}")
 }
 
 pub fn Report.add_refusal(edit self, place: Place, reason: Str) {
