@@ -1,8 +1,7 @@
 // Reads and writes positions and ranges in one convention, for one text.
 import ./convention { Convention, Numbering }
-import ./counting {
-  Counting, Document, Mark, counts_everything, is_mark_of, line_at, marks_rise, offset_at,
-}
+import ./counting { Counting, Document, Mark, counts_everything, is_mark_of, marks_rise }
+import ./meaning { last_counted }
 import ./places { Place, Position }
 import ./ruler { Miss, Ruler }
 
@@ -25,6 +24,14 @@ pub fn Locator.new(document: Document, convention: Convention) -> Locator {
 
 pub fn Locator.convention(self) -> Convention {
   Convention { counting: @ruler.counting, numbering: @numbering }
+}
+
+// Keeps the ruler if it can, since making one walks the whole text.
+pub fn Locator.switched_to(take self, convention: Convention) -> Locator {
+  claim identical(result.ruler.document, old @ruler.document) and result.convention() == convention
+
+  if convention.counting != @ruler.counting { return Locator(@ruler.document, convention) }
+  Locator { ruler: take @ruler, numbering: convention.numbering }
 }
 
 pub fn Span.fits(self, size: Int) -> Bool { 0 <= @start <= (@end else @start) <= size }
@@ -70,6 +77,31 @@ pub fn Locator.read_position(self, position: Position) -> Int {
   @ruler.find(mark) catch miss { fail Problem.missed(position, miss) }
 }
 
+// Returns every boundary that has this position, from the first up to but not including the second.
+pub fn Locator.boundaries_at(self, position: Position) -> (Int, Int) {
+  claim 0 <= result.0 <= result.1 <= @ruler.last_boundary() + 1
+  claim every boundary in 0..=@ruler.last_boundary() {
+    @names(position, boundary) == (result.0 <= boundary < result.1)
+  }
+
+  mark = @mark_of(position) catch _ { return (0, 0) }
+  stop = (@ruler.last_up_to(mark) else return (0, 0)) + 1
+  var first = stop
+  while first > 0 and @ruler.mark(first - 1) == mark {
+    invariant 0 <= first <= stop
+    invariant every boundary in first..stop { @names(position, boundary) }
+
+    first -= 1
+  }
+
+  prove every earlier in 0..first { not @names(position, earlier) } by {
+    marks_rise(@ruler.document, @ruler.counting, earlier, first - 1)
+    marks_rise(@ruler.document, @ruler.counting, first - 1, stop - 1)
+  }
+
+  (first, stop)
+}
+
 pub fn Locator.write_end(self, end: Int) -> Position? {
   require 0 <= end <= @ruler.last_boundary()
   claim every position: Position { (result == position) == @names_end(position, end) }
@@ -78,7 +110,8 @@ pub fn Locator.write_end(self, end: Int) -> Position? {
   if @numbering.end == :after { return @position_of(after) }
 
   for last in reverse 0..end {
-    invariant @last_counted(end) == @last_counted(last)
+    invariant last_counted(@ruler.document, @ruler.counting, end)
+      == last_counted(@ruler.document, @ruler.counting, last)
     invariant is_mark_of(@ruler.document, @ruler.counting, last, after)
 
     mark = @ruler.mark(last)
@@ -124,7 +157,7 @@ fn Locator.mark_of(self, position: Position) -> Mark {
   Mark { line: line - @numbering.first_line, offset: position.offset - @numbering.first_offset }
 }
 
-// The rest defines what a position means, for the claims.
+// The rest is for the claims.
 
 pub spec fn Locator.names_span(self, place: Place, span: Span) -> Bool {
   if not @names(place.start, span.start) { return false }
@@ -133,43 +166,11 @@ pub spec fn Locator.names_span(self, place: Place, span: Span) -> Bool {
 }
 
 pub spec fn Locator.names(self, position: Position, boundary: Int) -> Bool {
-  @is_numbered(position, @line(boundary), @offset(boundary))
+  meaning.names(@ruler.document, @convention(), position, boundary)
 }
 
 pub spec fn Locator.names_end(self, position: Position, end: Int) -> Bool {
-  last = @last_counted(end)
-  match @numbering.end {
-    :after => @names(position, end)
-    :last_char => last >= 0 and @names(position, last)
-    :last_unit => last >= 0
-      and if @line(last) == @line(end) {
-        @is_numbered(position, @line(end), @offset(end) - 1)
-      } else {
-        @names(position, last)  // A line feed is one unit long.
-      }
-  }
-}
-
-// The index of the last character before `end` that adds to the count, or -1.
-spec fn Locator.last_counted(self, end: Int) -> Int {
-  if end <= 0 { return -1 }
-  if @line(end - 1) != @line(end) or @offset(end - 1) != @offset(end) { return end - 1 }
-  @last_counted(end - 1)
-}
-
-spec fn Locator.is_numbered(self, position: Position, line: Int, offset: Int) -> Bool {
-  position.offset == offset + @numbering.first_offset and match position.line {
-    some(number) => @ruler.counting.by_line and number == line + @numbering.first_line
-    none => not @ruler.counting.by_line
-  }
-}
-
-spec fn Locator.line(self, boundary: Int) -> Int {
-  line_at(@ruler.document, @ruler.counting, boundary)
-}
-
-spec fn Locator.offset(self, boundary: Int) -> Int {
-  offset_at(@ruler.document, @ruler.counting, boundary)
+  meaning.names_end(@ruler.document, @convention(), position, end)
 }
 
 // If every character is counted, a position can't mean two places.
