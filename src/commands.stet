@@ -1,13 +1,16 @@
 // What each command does, once its inputs have been read.
+import ./candidates { Search }
 import ./changes { Change, Fate, Side, carry }
 import ./convention { Convention }
 import ./convert { convert, express }
 import ./counting { Document }
+import ./detect { fitting, unexplained }
 import ./entries { BadEntry }
 import ./excerpts { Excerpt }
 import ./locator { Locator }
 import ./places { Place }
 import ./report { Report, explain }
+import ./verdict
 
 pub fn convert_all(
   document: Document,
@@ -17,7 +20,7 @@ pub fn convert_all(
 ) -> Report {
   reader = Locator(document, source)
   writer = Locator(document, target)
-  var report = Report()
+  var report = Report {}
   for place in places {
     answer = convert(reader, writer, place) catch problem {
       report.add_refusal(place, explain(reader, problem))
@@ -37,7 +40,7 @@ pub fn carry_all(document: Document, how: Carrying, edits: [Excerpt], places: [P
   (edited, changes) = make_edits(document, how.edits_in, edits)
   reader = Locator(document, how.source)
   writer = Locator(edited, how.target)
-  var report = Report()
+  var report = Report {}
   for place in places {
     add_fate(
       edit report,
@@ -87,5 +90,21 @@ fn add_fate(edit report: Report, place: Place, fate: Fate, writer: Locator) {
     )
     :lost(line_number) =>
       report.add_refusal(place, "lost: the edit on line {line_number} replaced the text around it")
+  }
+}
+
+pub fn detect_all(document: Document, search: Search, samples: [Excerpt]) -> Report {
+  tried = candidates.list(document, search)
+  found = fitting(document, tried, samples)
+  outcome = if found.is_empty() {
+    verdict.when_none(unexplained(document, tried, samples), tried.size)
+  } else {
+    verdict.when_found(found, tried.size)
+  }
+
+  Report {
+    text: found.map(named => "{named.name()}\n").join(""),
+    remarks: outcome + verdict.caveats(document, search, found),
+    has_trouble: found.is_empty(),
   }
 }

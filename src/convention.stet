@@ -67,7 +67,7 @@ fn parse_base(part: Str) -> (Str, Base) {
   }
 }
 
-fn usual_tabs(unit: Unit) -> Tabs {
+pub fn usual_tabs(unit: Unit) -> Tabs {
   if unit == :column { :stops(8) } else { :stops(1) }
 }
 

@@ -33,12 +33,23 @@ pub fn Document.is_crlf_at(self, at: Int) -> Bool {
   0 <= at < @chars.size - 1 and @chars[at] == '\r' and @chars[at + 1] == '\n'
 }
 
+pub fn Document.has_crlf(self) -> Bool {
+  for at in 0..@chars.size {
+    if @is_crlf_at(at) { return true }
+  }
+
+  false
+}
+
 // Returns the mark after the character at `at`, given the mark before it.
-pub fn Counting.step(self, document: Document, at: Int, mark: Mark) -> Mark {
+pub inline fn Counting.step(self, document: Document, at: Int, mark: Mark) -> Mark {
   require 0 <= at < document.chars.size and mark.offset >= 0
   claim if is_mark_of(document, self, at, mark) { is_mark_of(document, self, at + 1, result) }
 
-  if @by_line and document.chars[at] == '\n' { return Mark { line: mark.line + 1, offset: 0 } }
+  char = document.chars[at]
+  is_one_unit = char is ' '..='~' and @unit != :column  // Most characters take this quick path.
+  if is_one_unit { return Mark { line: mark.line, offset: mark.offset + 1 } }
+  if @by_line and char == '\n' { return Mark { line: mark.line + 1, offset: 0 } }
   Mark { line: mark.line, offset: mark.offset + @size(document, at, mark.offset) }
 }
 

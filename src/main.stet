@@ -2,12 +2,13 @@
 import cli
 import io
 import system
+import ./candidates { Search, common_tabs }
 import ./changes { Side }
 import ./commands { Carrying }
-import ./convention { Convention }
+import ./convention { Convention, parse_tabs }
 import ./counting { Document }
 import ./entries { BadEntry }
-import ./excerpts
+import ./excerpts { Excerpt }
 import ./places { Place, place_forms }
 import ./report { Report }
 import ./widths { Widths }
@@ -22,11 +23,14 @@ import ./widths { Widths }
 // end=last-char. For example, line@1:column@1,tabs=4.
 //
 // EDITS has a place and its new text on each line, as in 3:5-3:9 word or 3:5 "a JSON string".
+// SAMPLES has the same form, with a place that a tool reported and the word that it should cover.
 type Command =
   // convert places to another convention
   | convert(file: cli.File, places: List<Text>, ConvertOptions)
   // find where places are after a list of edits
   | carry(file: cli.File, edits: cli.File, places: List<Text>, CarryOptions)
+  // name the conventions that explain every sample
+  | detect(file: cli.File, samples: cli.File, DetectOptions)
 
 data ConvertOptions {
   source: Text,       // how the places are counted
@@ -40,6 +44,11 @@ data CarryOptions {
   target: Text?,        // how to count the answers, if not as --from says
   side: Side = :after,  // where a position goes when text is inserted exactly at it
   widths: cli.File?,    // the table of character widths, which columns need
+}
+
+data DetectOptions {
+  tabs: List<Text>,   // a tab setting to try, N or fixed-N, in place of 2, 4 and 8
+  widths: cli.File?,  // the table of character widths, which columns need
 }
 
 Command is cli.Cli
@@ -56,6 +65,8 @@ CarryOptions is cli.Cli {
   widths as "--widths FILE"
 }
 
+DetectOptions is cli.Cli { tabs as "--tabs SETTING", widths as "--widths FILE" }
+
 type BadInput { message: Text }
 
 fn main() -> u8 {
@@ -68,6 +79,7 @@ fn main() -> u8 {
   }
 
   io.write_stdout(report.text) catch e { return io.report(3, "textpos: output was lost: {e}") }
+  for remark in report.remarks { io.print_error(remark) }
   if report.has_trouble { 1 } else { 0 }
 }
 
@@ -75,6 +87,7 @@ fn run(command: Command) -> Report {
   match command {
     :convert(file, places, options) => run_convert(file, places, options)
     :carry(file, edits, places, options) => run_carry(file, edits, places, options)
+    :detect(file, samples, options) => run_detect(file, samples, options)
   }
 }
 
@@ -94,15 +107,29 @@ fn run_carry(file: cli.File, edits: cli.File, places: [Text], options: CarryOpti
   }
 
   document = read_document(file, options.widths)
-  edit_list = io.read_text(edits.path())
-  commands.carry_all(
-    document,
-    how,
-    excerpts.parse(edit_list),
-    read_places(places),
-  ) catch BadEntry(bad) {
-    fail bad_line(edits.text(), bad)
+  edit_list = read_excerpts(edits)
+  wanted = read_places(places)
+  commands.carry_all(document, how, edit_list, wanted) catch e { fail bad_line(edits.text(), e) }
+}
+
+fn run_detect(file: cli.File, sample_file: cli.File, options: DetectOptions) -> Report {
+  tabs = options.tabs.map(setting => parse_tabs(setting)) catch e {
+    fail BadInput { message: "--tabs: {e.reason}" }
   }
+
+  document = read_document(file, options.widths)
+  samples = read_excerpts(sample_file)
+  if samples.is_empty() {
+    fail BadInput { message: "{sample_file.text()} has no samples" }
+  }
+
+  search = Search {
+    tabs: if tabs.is_empty() { common_tabs } else { tabs },
+    has_widths: options.widths is not none,
+    has_ranges: samples.any(sample => sample.place.end is not none),
+  }
+
+  commands.detect_all(document, search, samples)
 }
 
 fn read_convention(option: Str, name: Str, widths: cli.File?) -> Convention {
@@ -122,6 +149,11 @@ fn read_widths(file: cli.File?) -> Widths {
   named = file else return Widths.empty()
   source = io.read_text(named.path())
   Widths.parse(source) catch e { fail bad_line(named.text(), e) }
+}
+
+fn read_excerpts(file: cli.File) -> List<Excerpt> {
+  source = io.read_text(file.path())
+  excerpts.parse(source) catch e { fail bad_line(file.text(), e) }
 }
 
 fn read_places(arguments: [Text]) -> List<Place> {

@@ -129,3 +129,88 @@ test "an edit that splits a character stops the run" with scenarios {
       == refused("edits, line 2: 8 is inside U+1F600, between 7 and 9")
   })
 }
+
+fn detect(file: Str, samples: Str, options: Str = "--widths widths") -> CommandResult {
+  write_file("samples", samples)
+  run_command("detect {file} samples {options}")
+}
+
+test "detect names the convention of each kind of tool" with scenarios {
+  with_tool(() => {
+    // A tab of two makes up for the emoji's second unit, until a sample comes between them.
+    expect detect("lf", "0:9-0:12 end\n1:9-1:13 line").stdout == "line:utf16\nline:char,tabs=2\n"
+    expect detect("lf", "0:9-0:12 end\n1:9-1:13 line\n0:1-0:5 café") == CommandResult {
+      stdout: "line:utf16\n",
+      stderr: "1 of the 204 conventions that were tried explains every sample.\n",
+    }
+
+    expect detect("lf", "1:2-1:5 café\n1:13-1:15 end\n2:1-2:6 second").stdout
+      == "line@1:byte@1,end=last-char\n"
+    expect detect("lf", "1:13-1:16 end\n2:11-2:15 line\n1:5-1:9 café").stdout
+      == "line@1:column@1,tabs=4\n"
+    expect detect("lf", "8-11 end").stdout == "char\n"
+    expect detect("crlf", "5-6 x\n1-2 b").stdout == "utf16,crlf=1,bom=0\nchar,crlf=1,bom=0\n"
+  })
+}
+
+test "detect tries the tab settings that it's given" with scenarios {
+  with_tool(() => {
+    write_file("tabbed", "a\té😀b")
+    expect detect("tabbed", "0:6-0:7 b\n0:4-0:5 é\n0:0-0:1 a", "--tabs 3 --tabs fixed-3").stdout
+      == "line:char,tabs=fixed-3\n"
+    expect detect("tabbed", "0:6-0:7 b\n0:4-0:5 é", "--tabs 3 --tabs fixed-3").stdout
+      == "line:char@1,tabs=3\nline:char,tabs=fixed-3\n"
+    expect detect("tabbed", "0:4 é", "--tabs 0")
+      == refused("--tabs: a tab setting is N or fixed-N, where N is from 1 to 255")
+  })
+}
+
+test "detect says what the samples leave open" with scenarios {
+  with_tool(() => {
+    expect detect("lf", "7 😀", "") == CommandResult {
+      stdout: "byte\nutf16@1\nchar@1\n",
+      stderr: """
+        3 of the 54 conventions that were tried explain every sample. They differ in:
+        - the unit: add a word that comes after both an accent and an emoji on its line
+        - what offsets count from: add a word at the start of a line
+        The file has no CR LF, so it can't show how the tool counts one.
+        Screen columns weren't tried, since they need --widths.
+        The samples have no ranges, so they say nothing about ends.
+
+        """,
+    }
+  })
+}
+
+test "detect doesn't pass off a tab setting that it couldn't test" with scenarios {
+  with_tool(() => {
+    expect detect("crlf", "1:1-1:2 x\n0:0-0:2 ab") == CommandResult {
+      stdout: "line:column,tabs=8\nline:column,tabs=8,bom=0\n",
+      stderr: """
+        2 of the 152 conventions that were tried explain every sample. They differ in:
+        - whether the byte order mark counts: add a word on the first line, or use a file without one
+        The file has no tab, so it can't show how the tool counts one.
+
+        """,
+    }
+  })
+}
+
+test "detect names nothing if any sample doesn't fit" with scenarios {
+  with_tool(() => {
+    none_fits = "None of the 204 conventions that were tried explains every sample.\n"
+    expect detect("lf", "0:9-0:12 end\n0:9-0:12 ent") == CommandResult {
+      exit_code: 1,
+      stderr: "{none_fits}- None explains 0:9-0:12, on line 2 of the samples.\n",
+    }
+
+    expect detect("lf", "0:9-0:12 end\n12-15 end") == CommandResult {
+      exit_code: 1,
+      stderr: "{none_fits}Each sample fits one, but they contradict each other.\n",
+    }
+
+    expect detect("lf", "# nothing yet") == refused("samples has no samples")
+    expect detect("lf", "0:9-0:12")
+      == refused(`samples, line 1: expected a text after the place, or "" for none`)
+  })
+}

@@ -5,10 +5,8 @@ import ./places { Place, Position }
 import ./ruler { Miss }
 import ./widths { code_name }
 
-// The lines to print, and whether any of them reports trouble.
-pub type Report { pub readonly text: Text = "", pub readonly has_trouble: Bool = false }
-
-pub fn Report.new() -> Report { Report {} }
+// The answers go to standard output, and the remarks to standard error.
+pub data Report { text: Text = "", remarks: List<Text> = [], has_trouble: Bool = false }
 
 // Each place gets a line of fields with tabs between: the place, its answer or -, and any trouble.
 pub fn Report.add_answer(edit self, place: Place, answer: Answer, warning: Str? = none) {

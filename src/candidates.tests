@@ -1,0 +1,33 @@
+import ./texts { document_of }
+
+fn names(text: Str, search: Search) -> List<Text> {
+  list(document_of(text), search).map(found => found.name())
+}
+
+test "a plain text is tried with each unit and base" {
+  search = Search { tabs: common_tabs, has_widths: false, has_ranges: false }
+  expect names("a\nb", search) == ["byte", "utf16", "char"].flat_map(unit => {
+    "U U@1 line:U line:U@1 line@1:U line@1:U@1".replace("U", unit).words().map(name => "{name}")
+  })
+}
+
+test "options are tried where they matter, each once and under a name that reads back" {
+  document = document_of("\u{feff}\ta\r\n")
+  found = list(document, Search {
+    tabs: [:fixed(3), :fixed(3), :stops(1)],
+    has_widths: true,
+    has_ranges: true,
+  })
+
+  for name in [
+    "char@1,crlf=1,bom=0,end=last-char", "line@1:column,tabs=fixed-3,end=last-unit",
+    "line:column,tabs=1",
+  ] {
+    expect found.has(Convention.parse(name))
+  }
+
+  for candidate in found {
+    expect Convention.parse(candidate.name()) == candidate
+    expect found.count(other => other == candidate) == 1
+  }
+}
