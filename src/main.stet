@@ -78,7 +78,10 @@ fn main() -> u8 {
     }
   }
 
-  io.write_stdout(report.text) catch e { return io.report(3, "textpos: output was lost: {e}") }
+  io.with_stdout(add => add(report.text)) catch e {
+    return io.report(3, "textpos: output was lost: {e}")
+  }
+
   for remark in report.remarks { io.print_error(remark) }
   if report.has_trouble { 1 } else { 0 }
 }

@@ -1,5 +1,5 @@
 // These tests run the real main on a simulated machine.
-import server/scenarios { CommandResult, run_command, write_file }
+import server/scenarios { CommandResult, run_command, start_command, write_file }
 import ./texts { widths_table }
 
 fn with_tool(scene: fn()) {
@@ -64,6 +64,22 @@ test "an answer that wouldn't convert back is marked" with scenarios {
       == troubled("0\t0\t{inexact}\n1\t0\n3\t2\n4\t2\t{inexact}\n5\t3\n")
     expect run_command("convert crlf --widths widths --from char --to line:column 6 7")
       == troubled("6\t1:1\t{inexact}\n7\t1:1\n")
+  })
+}
+
+test "an empty range at the start of the file has no inclusive form" with scenarios {
+  with_tool(() => {
+    reason = "nothing is counted before the range's end, so it can't be written as inclusive"
+    expect run_command("convert lf --from byte --to char,end=last-char 0-0 6-6")
+      == troubled("0-0\t-\t{reason}\n6-6\t5-4\n")
+  })
+}
+
+test "a reader that goes away ends the tool quietly" with scenarios {
+  with_tool(() => {
+    process = start_command("convert lf --from byte --to char 0")
+    process.close_output()
+    expect process.wait_for_exit(1m) == 141
   })
 }
 

@@ -38,7 +38,8 @@ pub fn explain(locator: Locator, problem: Problem) -> Text {
     }
     :missed(position, miss) => "{position} is {explain_miss(locator, miss)}"
     :reversed => "the range ends before it starts"
-    :no_last_char => "an empty range at the start of the file has no inclusive end"
+    :no_last_char =>
+      "nothing is counted before the range's end, so it can't be written as inclusive"
   }
 }
 
