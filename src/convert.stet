@@ -38,8 +38,11 @@ pub fn express(target: Locator, span: Span) -> Answer {
   }
 
   place = target.write(span)
-  read_back = target.read(place) catch _ { panic("a place that was just written can be read") }
-  proof names_only_one(target, place.start, span.start, read_back.start)
+  if span.end is none {
+    return Answer { place, is_exact: target.read_position(place.start) == span.start }
+  }
+
+  read_back = target.read(place) catch _ { panic("a range that was just written can be read") }
   Answer { place, is_exact: read_back == span }
 }
 
