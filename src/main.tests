@@ -187,7 +187,7 @@ test "detect says what the samples leave open" with scenarios {
       stdout: "byte\nutf16@1\nchar@1\n",
       stderr: """
         3 of the 54 conventions that were tried explain every sample. They differ in:
-        - the unit: add a word that comes after both an accent and an emoji on its line
+        - the unit: add words that come after é, after an emoji and after 語
         - what offsets count from: add a word at the start of a line
         The file has no CR LF, so it can't show how the tool counts one.
         Screen columns weren't tried, since they need --widths.

@@ -5,7 +5,7 @@ import ./counting { Document }
 import ./excerpts { Excerpt }
 
 table Choice | advice: Str {
-  unit       | "the unit: add a word that comes after both an accent and an emoji on its line"
+  unit       | "the unit: add words that come after é, after an emoji and after 語"
   lines      | "what lines count from: add a word that's on another line"
   base       | "what offsets count from: add a word at the start of a line"
   tabs       | "tabs: add words that come after tabs, at the start and in the middle of a line"
