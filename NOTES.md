@@ -11,3 +11,18 @@
 3. A position that's carried through edits stays beside the same text. If the text around it was replaced, I'm told so.
 4. A convention is named only if it explains every one of my samples.
 5. Every convention that's tried and explains all my samples is named, so a guess is never passed off as the only answer.
+
+## Other rules that a user would notice
+- A line ends at LF. A CR before it belongs to that line, and takes no column. A CR by itself is an ordinary character.
+- A file that ends with a line ending has an empty last line, whose start is a valid position.
+- A column or a `crlf=1` offset that's shared by both sides of the CR in a CR LF means the place before the CR.
+- A sample fits if its word is at any of the places that share its position.
+- A width is for one code point, so an emoji that's joined from several is as wide as their sum. The table's entries for a tab and for line endings are ignored.
+- Widths are from 0 to 255 and tab sizes from 1 to 255. A table that lists a character twice is refused.
+- With an inclusive end, an empty range ends just before it starts, as in `5-4`. At the start of the file it can't be written.
+- An edit whose own place is invalid stops the run with exit code 2, since no answer after it could be trusted.
+- The text of an edit or a sample is taken as written, and its line endings aren't changed to match the file's. Bare text loses the whitespace around it.
+- A position at either edge of replaced text stays at that edge. An empty range moves as a position does.
+- `detect` refuses an empty list of samples, and never names a near miss.
+- `detect` tries tab settings and `bom=0` only if the file has a tab or a byte order mark. It tries `crlf=1` only for offsets from the start of a file that has a CR LF.
+- A file that isn't valid UTF-8 is refused.

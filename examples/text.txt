@@ -1,0 +1,2 @@
+	café 😀 end
+second 語 line
