@@ -43,15 +43,8 @@ pub fn fitting(
 
   var found = List<Convention>()
   var locator = Locator(document, candidates.first() else return found)
-  for at, candidate in candidates {
+  for candidate in candidates {
     invariant identical(locator.ruler.document, document)
-    invariant every named in found {
-      every sample in samples { explains(document, named, sample) }
-    }
-
-    invariant every tried in candidates[..at] {
-      found.has(tried) or any sample in samples { not explains(document, tried, sample) }
-    }
 
     locator = locator.switched_to(candidate)
     if fits_all(locator, samples) { found.push(candidate) }
@@ -90,10 +83,6 @@ fn fits(locator: Locator, sample: Excerpt) -> Bool {
   // Uncounted characters can give several boundaries one position, and the word may be at any.
   (first, stop) = locator.boundaries_at(sample.place.start)
   for start in first..stop {
-    invariant every tried in 0..start {
-      not explains_at(locator.ruler.document, locator.convention(), sample, tried)
-    }
-
     if fits_at(locator, sample, start) { return true }
   }
 

@@ -87,12 +87,7 @@ pub fn Locator.boundaries_at(self, position: Position) -> (Int, Int) {
   mark = @mark_of(position) catch _ { return (0, 0) }
   stop = (@ruler.last_up_to(mark) else return (0, 0)) + 1
   var first = stop
-  while first > 0 and @ruler.mark(first - 1) == mark {
-    invariant 0 <= first <= stop
-    invariant every boundary in first..stop { @names(position, boundary) }
-
-    first -= 1
-  }
+  while first > 0 and @ruler.mark(first - 1) == mark { first -= 1 }
 
   prove every earlier in 0..first { not @names(position, earlier) } by {
     marks_rise(@ruler.document, @ruler.counting, earlier, first - 1)

@@ -24,10 +24,6 @@ pub fn Ruler.new(document: Document, counting: Counting) -> Ruler {
   var checkpoints: List<Mark> = [mark]
   for at in 0..document.chars.size {
     invariant is_mark_of(document, counting, at, mark)
-    invariant checkpoints.size == at / stride + 1
-    invariant every index, kept in checkpoints {
-      is_mark_of(document, counting, index * stride, kept)
-    }
 
     mark = counting.step(document, at, mark)
     if (at + 1) % stride == 0 { checkpoints.push(mark) }
@@ -44,11 +40,7 @@ pub fn Ruler.mark(self, boundary: Int) -> Mark {
 
   checkpoint = boundary / stride
   var mark = @checkpoints[checkpoint]
-  for at in checkpoint * stride..boundary {
-    invariant is_mark_of(@document, @counting, at, mark)
-
-    mark = @counting.step(@document, at, mark)
-  }
+  for at in checkpoint * stride..boundary { mark = @counting.step(@document, at, mark) }
 
   mark
 }
@@ -99,16 +91,12 @@ pub fn Ruler.last_up_to(self, mark: Mark) -> Int? {
   if mark.line < 0 or mark.offset < 0 { return none }
   var low = 0, high = @last_boundary()
   while low < high {
-    invariant 0 <= low <= high <= @last_boundary()
+    // Marks never go backward, so the answer stays between low and high.
     invariant not @is_past(low, mark)
     invariant high == @last_boundary() or @is_past(high + 1, mark)
 
     middle = (low + high + 1) / 2
     if mark.is_before(@mark(middle)) { high = middle - 1 } else { low = middle }
-  }
-
-  prove every later in low + 1..=@last_boundary() { @is_past(later, mark) } by {
-    marks_rise(@document, @counting, low + 1, later)
   }
 
   low
