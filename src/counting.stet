@@ -144,3 +144,49 @@ pub proof fn marks_rise(document: Document, counting: Counting, early: Int, late
 
   if early < late { marks_rise(document, counting, early, late - 1) }
 }
+
+pub spec fn share_a_mark(document: Document, counting: Counting, a: Int, b: Int) -> Bool {
+  line_at(document, counting, a) == line_at(document, counting, b)
+    and offset_at(document, counting, a) == offset_at(document, counting, b)
+}
+
+// Of the boundaries that share a mark, this is the one that the mark means. It's the last, or the
+// one before that if the last would split a CR LF.
+pub spec fn is_preferred(document: Document, counting: Counting, boundary: Int) -> Bool {
+  if is_skipped_cr(document, counting, boundary) {
+    return is_last_with_mark(document, counting, boundary + 1)
+  }
+
+  is_last_with_mark(document, counting, boundary)
+    and not is_skipped_cr(document, counting, boundary - 1)
+}
+
+spec fn is_last_with_mark(document: Document, counting: Counting, boundary: Int) -> Bool {
+  boundary == document.chars.size or not share_a_mark(document, counting, boundary, boundary + 1)
+}
+
+spec fn is_skipped_cr(document: Document, counting: Counting, at: Int) -> Bool {
+  0 <= at < document.chars.size - 1
+    and document.chars[at] == '\r'
+    and document.chars[at + 1] == '\n'
+    and share_a_mark(document, counting, at, at + 1)
+}
+
+pub proof fn only_one_is_preferred(document: Document, counting: Counting, early: Int, late: Int) {
+  require 0 <= early <= late <= document.chars.size
+  claim if share_a_mark(document, counting, early, late)
+      and is_preferred(document, counting, early)
+      and is_preferred(document, counting, late) {
+    early == late
+  }
+
+  if early < late {
+    marks_rise(document, counting, early, early + 1)
+    marks_rise(document, counting, early + 1, late)
+  }
+
+  if early + 1 < late {
+    marks_rise(document, counting, early + 1, early + 2)
+    marks_rise(document, counting, early + 2, late)
+  }
+}

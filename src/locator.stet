@@ -1,7 +1,10 @@
 // Reads and writes positions and ranges in one convention, for one text.
 import ./convention { Convention, Numbering }
-import ./counting { Counting, Document, Mark, counts_everything, is_mark_of, marks_rise }
-import ./meaning { last_counted }
+import ./counting {
+  Counting, Document, Mark, counts_everything, is_mark_of, is_preferred, line_at, marks_rise,
+  offset_at, only_one_is_preferred, share_a_mark,
+}
+import ./meaning { last_counted, nothing_counted_between }
 import ./places { Place, Position }
 import ./ruler { Miss, Ruler }
 
@@ -39,6 +42,7 @@ pub fn Span.fits(self, size: Int) -> Bool { 0 <= @start <= (@end else @start) <=
 pub fn Locator.write(self, span: Span) -> Place {
   require span.fits(@ruler.last_boundary())
   claim if succeeds { @names_span(result, span) }
+  claim succeeds == @can_write(span)
 
   start = @write_position(span.start)
   end = span.end else return Place { start, end: none }
@@ -51,9 +55,33 @@ pub fn Locator.read(self, place: Place) -> Span {
     result.fits(@ruler.last_boundary()) and @names_span(place, result)
   }
 
+  claim if succeeds { @prefers_span(result) }
+
+  // A place is refused only if it names nothing in the text.
+  claim if fails {
+    every span: Span {
+      not (span.fits(@ruler.last_boundary()) and @names_span(place, span))
+    }
+  }
+
   start = @read_position(place.start)
-  end = @read_end(place.end else return Span { start, end: none })
-  if end < start { fail Problem.reversed }
+  written_end = place.end else return Span { start, end: none }
+  end = @read_end(written_end)
+  if end < start {
+    prove every span: Span {
+      not (span.fits(@ruler.last_boundary()) and @names_span(place, span))
+    } by {
+      if span.fits(@ruler.last_boundary()) and span.end is some(other_end) {
+        ends_share_a_mark(self, written_end, end, other_end)
+        marks_rise(@ruler.document, @ruler.counting, span.start, other_end)
+        marks_rise(@ruler.document, @ruler.counting, end, start)
+        only_one_is_preferred(@ruler.document, @ruler.counting, end, start)
+      }
+    }
+
+    fail Problem.reversed
+  }
+
   Span { start, end }
 }
 
@@ -66,7 +94,7 @@ pub fn Locator.write_position(self, boundary: Int) -> Position {
 
 pub fn Locator.read_position(self, position: Position) -> Int {
   claim if succeeds {
-    0 <= result <= @ruler.last_boundary() and @names(position, result)
+    0 <= result <= @ruler.last_boundary() and @names(position, result) and @prefers(result)
   }
 
   claim if fails {
@@ -120,16 +148,33 @@ pub fn Locator.write_end(self, end: Int) -> Position? {
 
 fn Locator.read_end(self, position: Position) -> Int {
   claim if succeeds {
-    0 <= result <= @ruler.last_boundary() and @names_end(position, result)
+    0 <= result <= @ruler.last_boundary() and @names_end(position, result) and @prefers(result)
+  }
+
+  claim if fails {
+    every end in 0..=@ruler.last_boundary() { not @names_end(position, end) }
   }
 
   if @numbering.end == :after { return @read_position(position) }
 
   // The position is in the range's last character, but it has to be the right part of it.
-  last = @ruler.last_up_to(@mark_of(position)) else fail Problem.missed(position, :before_start)
+  mark = @mark_of(position)
+  last = @ruler.last_up_to(mark) else fail Problem.missed(position, :before_start)
+  prove every other in 0..=@ruler.last_boundary() {
+    if @names_end(position, other) {
+      last == last_counted(@ruler.document, @ruler.counting, other)
+    }
+  } by {
+    end_is_in_last_char(self, position, other, last)
+  }
+
   if last < @ruler.last_boundary() {
     end = @read_position(@write_position(last + 1))
     if @write_end(end) == position { return end }
+
+    prove every other in 0..=@ruler.last_boundary() { not @names_end(position, other) } by {
+      nothing_counted_between(@ruler.document, @ruler.counting, min(end, other), max(end, other))
+    }
   }
 
   fail Problem.missed(position, @ruler.miss_after(last))
@@ -166,6 +211,78 @@ pub spec fn Locator.names(self, position: Position, boundary: Int) -> Bool {
 
 pub spec fn Locator.names_end(self, position: Position, end: Int) -> Bool {
   meaning.names_end(@ruler.document, @convention(), position, end)
+}
+
+// An inclusive end needs a character to name.
+pub spec fn Locator.can_write(self, span: Span) -> Bool {
+  end = span.end else return true
+  @numbering.end == :after or last_counted(@ruler.document, @ruler.counting, end) >= 0
+}
+
+pub spec fn Locator.prefers_span(self, span: Span) -> Bool {
+  @prefers(span.start) and @prefers(span.end else span.start)
+}
+
+pub spec fn Locator.prefers(self, boundary: Int) -> Bool {
+  is_preferred(@ruler.document, @ruler.counting, boundary)
+}
+
+spec fn Locator.is_past(self, boundary: Int, position: Position) -> Bool {
+  line = line_at(@ruler.document, @ruler.counting, boundary) + @numbering.first_line
+  offset = offset_at(@ruler.document, @ruler.counting, boundary) + @numbering.first_offset
+  given_line = position.line else @numbering.first_line
+  line > given_line or (line == given_line and offset > position.offset)
+}
+
+// The character that an inclusive end is in is the range's last counted one.
+proof fn end_is_in_last_char(locator: Locator, position: Position, end: Int, at: Int) {
+  require 0 <= end <= locator.ruler.last_boundary() and 0 <= at <= locator.ruler.last_boundary()
+  require locator.numbering.end != :after and locator.names_end(position, end)
+  require not locator.is_past(at, position)
+  require at == locator.ruler.last_boundary() or locator.is_past(at + 1, position)
+
+  spec last = last_counted(locator.ruler.document, locator.ruler.counting, end)
+  claim at == last
+
+  if at != last {
+    marks_rise(locator.ruler.document, locator.ruler.counting, last, last + 1)
+    marks_rise(locator.ruler.document, locator.ruler.counting, min(at, last) + 1, max(at, last))
+  }
+}
+
+// Ranges whose ends are written alike have nothing that's counted between those ends.
+proof fn ends_share_a_mark(locator: Locator, position: Position, a: Int, b: Int) {
+  require 0 <= a <= locator.ruler.last_boundary() and 0 <= b <= locator.ruler.last_boundary()
+  claim if locator.names_end(position, a) and locator.names_end(position, b) {
+    share_a_mark(locator.ruler.document, locator.ruler.counting, a, b)
+  }
+
+  if locator.numbering.end != :after
+      and locator.names_end(position, a)
+      and locator.names_end(position, b) {
+    last = last_counted(locator.ruler.document, locator.ruler.counting, a)
+    marks_rise(locator.ruler.document, locator.ruler.counting, last, last + 1)
+    end_is_in_last_char(locator, position, b, last)
+  }
+}
+
+// However many spans a place names, it's read as just one of them.
+pub proof fn prefers_only_one(locator: Locator, place: Place, a: Span, b: Span) {
+  require a.fits(locator.ruler.last_boundary()) and b.fits(locator.ruler.last_boundary())
+  require locator.names_span(place, a) and locator.names_span(place, b)
+  claim if locator.prefers_span(a) and locator.prefers_span(b) { a == b }
+
+  ruler = locator.ruler
+  only_one_is_preferred(
+    ruler.document,
+    ruler.counting,
+    min(a.start, b.start),
+    max(a.start, b.start),
+  )
+  if place.end is some(position) and a.end is some(a_end) and b.end is some(b_end) {
+    ends_share_a_mark(locator, position, a_end, b_end)
+    only_one_is_preferred(ruler.document, ruler.counting, min(a_end, b_end), max(a_end, b_end))
+  }
 }
 
 // If every character is counted, a position can't mean two places.

@@ -1,6 +1,6 @@
 // Defines what a position means in a convention. Only claims use this, and it's never built.
 import ./convention { Convention }
-import ./counting { Counting, Document, line_at, offset_at }
+import ./counting { Counting, Document, line_at, marks_rise, offset_at, share_a_mark }
 import ./places { Position }
 
 pub spec fn names(
@@ -37,9 +37,12 @@ pub spec fn names_end(
 
 // The index of the last character before `end` that adds to the count, or -1.
 pub spec fn last_counted(document: Document, counting: Counting, end: Int) -> Int {
+  claim -1 <= result < max(end, 0)
+  claim if end >= 0 { share_a_mark(document, counting, result + 1, end) }
+  claim if result >= 0 { not share_a_mark(document, counting, result, result + 1) }
+
   if end <= 0 { return -1 }
-  is_counted = line_at(document, counting, end - 1) != line_at(document, counting, end)
-    or offset_at(document, counting, end - 1) != offset_at(document, counting, end)
+  is_counted = not share_a_mark(document, counting, end - 1, end)
   if is_counted { end - 1 } else { last_counted(document, counting, end - 1) }
 }
 
@@ -47,4 +50,22 @@ spec fn is_numbered(convention: Convention, position: Position, line: Int, offse
   if position.offset != offset + convention.numbering.first_offset { return false }
   number = position.line else return not convention.counting.by_line
   convention.counting.by_line and number == line + convention.numbering.first_line
+}
+
+pub proof fn nothing_counted_between(
+  document: Document,
+  counting: Counting,
+  early: Int,
+  late: Int,
+) {
+  require 0 <= early <= late <= document.chars.size
+  claim if share_a_mark(document, counting, early, late) {
+    last_counted(document, counting, early) == last_counted(document, counting, late)
+  }
+
+  if early < late {
+    marks_rise(document, counting, early, late - 1)
+    marks_rise(document, counting, late - 1, late)
+    nothing_counted_between(document, counting, early, late - 1)
+  }
 }

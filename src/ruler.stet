@@ -1,6 +1,7 @@
 // Goes from a boundary to its mark and back, without walking the whole text each time.
 import ./counting {
-  Counting, Document, Mark, counts_everything, is_mark_of, line_at, marks_rise, offset_at,
+  Counting, Document, Mark, counts_everything, is_mark_of, is_preferred, line_at, marks_rise,
+  offset_at,
 }
 
 // A ruler keeps the mark of every 32nd boundary, so it's small, and a long line costs no extra.
@@ -53,8 +54,14 @@ pub fn Ruler.find(self, mark: Mark) -> Int {
     0 <= result <= @last_boundary() and is_mark_of(@document, @counting, result, mark)
   }
 
+  claim if succeeds { is_preferred(@document, @counting, result) }
   claim if fails {
     every boundary in 0..=@last_boundary() { not is_mark_of(@document, @counting, boundary, mark) }
+  }
+
+  // The character that a mark is said to be inside starts before it and ends after it.
+  claim if fails :inside(at) {
+    0 <= at < @last_boundary() and not @is_past(at, mark) and @is_past(at + 1, mark)
   }
 
   boundary = @last_up_to(mark) else fail Miss.before_start
