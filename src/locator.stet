@@ -42,7 +42,7 @@ pub fn Span.fits(self, size: Int) -> Bool { 0 <= @start <= (@end else @start) <=
 pub fn Locator.write(self, span: Span) -> Place {
   require span.fits(@ruler.last_boundary())
   claim if succeeds { @names_span(result, span) }
-  claim succeeds == @can_write(span)
+  claim if @can_write(span) { succeeds } else { fails :no_last_char }
 
   start = @write_position(span.start)
   end = span.end else return Place { start, end: none }
@@ -269,8 +269,11 @@ proof fn ends_share_a_mark(locator: Locator, position: Position, a: Int, b: Int)
 // However many spans a place names, it's read as just one of them.
 pub proof fn prefers_only_one(locator: Locator, place: Place, a: Span, b: Span) {
   require a.fits(locator.ruler.last_boundary()) and b.fits(locator.ruler.last_boundary())
-  require locator.names_span(place, a) and locator.names_span(place, b)
-  claim if locator.prefers_span(a) and locator.prefers_span(b) { a == b }
+
+  about locator.names_span(place, a), locator.names_span(place, b)
+  claim if locator.names_span(place, a) and locator.names_span(place, b) {
+    if locator.prefers_span(a) and locator.prefers_span(b) { a == b }
+  }
 
   ruler = locator.ruler
   only_one_is_preferred(
@@ -285,16 +288,10 @@ pub proof fn prefers_only_one(locator: Locator, place: Place, a: Span, b: Span) 
   }
 }
 
-// If every character is counted, a position can't mean two places.
-pub proof fn names_only_one(locator: Locator, position: Position, a: Int, b: Int) {
-  require 0 <= a <= locator.ruler.last_boundary() and 0 <= b <= locator.ruler.last_boundary()
-
-  about locator.names(position, a), locator.names(position, b)
-  claim if counts_everything(locator.ruler.counting)
-      and locator.names(position, a)
-      and locator.names(position, b) {
-    a == b
+// If every character is counted, no two places share a name, and only one can lack a name.
+pub proof fn prefers_every_span(locator: Locator, span: Span) {
+  require span.fits(locator.ruler.last_boundary())
+  claim if counts_everything(locator.ruler.counting) {
+    locator.prefers_span(span) and (span.end == 0 or locator.can_write(span))
   }
-
-  marks_rise(locator.ruler.document, locator.ruler.counting, min(a, b), max(a, b))
 }
