@@ -4,6 +4,7 @@
 - **What is a character?** We take it to be a Unicode code point. So the place between a letter and its combining accent is a character boundary, and so is the place between CR and LF. No convention counts grapheme clusters.
 - **Which text does an edit's range refer to?** We take it to be the text that the edits before it left, as in an editor's change events, and not the original file.
 - **Which place does a column mean, if zero-width characters give it several?** We take the one after them, so that an accent stays with its letter.
+- **Is a position in trouble if separate edits replace the text on each side of it?** We take rule 3 to say so. It stays at the edge between them and is marked `changed`, so the exit code is 1. Text that's inserted between a position and its neighbor parts them too.
 
 ## Rules that must always hold
 1. A position inside a character, or outside its line or the file, is reported. It's never moved to a nearby place.
@@ -22,7 +23,8 @@
 - With an inclusive end, an empty range ends just before it starts, as in `5-4`. At the start of the file it can't be written.
 - An edit whose own place is invalid stops the run with exit code 2, since no answer after it could be trusted.
 - The text of an edit or a sample is taken as written, and its line endings aren't changed to match the file's. Bare text loses the whitespace around it.
-- A position at either edge of replaced text stays at that edge. An empty range moves as a position does.
+- A position at either edge of replaced text stays at that edge. An empty range moves as a position does. The start and the end of the file count as its neighbors.
+- `changed` and `lost` go by what the edits touched, and not by comparing texts. So they're reported even if the same text was put back.
 - `detect` refuses an empty list of samples, and never names a near miss.
 - `detect` tries tab settings and `bom=0` only if the file has a tab or a byte order mark. It tries `crlf=1` only for offsets from the start of a file that has a CR LF.
 - A file that isn't valid UTF-8 is refused.

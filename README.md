@@ -24,7 +24,7 @@ A *place* is a position (`17` or `3:5`) or a range (`17-21` or `3:5-3:9`). If yo
     0:1-0:5	1:1-1:4	changed: the edit on line 2 altered its text
     0:3	-	lost: the edit on line 2 replaced the text around it
 
-An edit is a place and its new text, which is bare or a JSON string (`""` deletes). Each edit refers to the text that the ones before it left. The file isn't changed. `--edits-in` and `--to` give the edits and the answers their own conventions. Text inserted at either end of a range stays outside it. A position goes after text that's inserted exactly at it, unless you pass `--side before`.
+An edit is a place and its new text, which is bare or a JSON string (`""` deletes). Each edit refers to the text that the ones before it left. The file isn't changed. `--edits-in` and `--to` give the edits and the answers their own conventions. Text inserted at either end of a range stays outside it. A position goes after text that's inserted exactly at it, unless you pass `--side before`. If several edits between them part a position from the text on both of its sides, it still gets an answer, which is marked `changed`.
 
 ## Detect a convention
 

@@ -11,7 +11,7 @@ pub type Side = before | after
 // Each case but the first has the line number of the first edit that caused it.
 pub type Fate =
   | kept(Span)
-  | changed(Span, line_number: Int)  // The range is still there, but its text was edited.
+  | changed(Span, line_number: Int)  // The text in it was edited, or on both sides if it's empty.
   | lost(line_number: Int)  // The position, or an end of the range, was inside replaced text.
 
 pub fn Change.apply(self, edit chars: List<Char>) {
@@ -23,8 +23,19 @@ pub fn Change.apply(self, edit chars: List<Char>) {
 
 pub fn carry(span: Span, changes: [Change], side: Side) -> Fate {
   var current = span, first_change: Int? = none
+  var has_previous = true, has_next = true
   for change in changes {
-    if first_change is none and change.alters(current) { first_change = change.line_number }
+    if change.parts_from_previous(current.start, side) { has_previous = false }
+    if change.parts_from_next(current.start, side) { has_next = false }
+
+    // An empty place has no text of its own, so it needs one of the neighbors that it began with.
+    keeps_its_text = if span.is_empty() {
+      has_previous or has_next
+    } else {
+      not change.alters(current)
+    }
+
+    if first_change is none and not keeps_its_text { first_change = change.line_number }
     current = change.carry_span(current, side) else return :lost(change.line_number)
   }
 
@@ -52,6 +63,16 @@ fn Change.carry_boundary(self, boundary: Int, side: Side) -> Int? {
 pub fn Change.alters(self, span: Span) -> Bool {
   end = span.end else return false
   span.start < @end and @start < end and (@start < @end or not @inserted.is_empty())
+}
+
+// True if it removes the character before the boundary, or puts text between the two.
+fn Change.parts_from_previous(self, boundary: Int, side: Side) -> Bool {
+  @end == boundary and (@start < @end or (side == :after and not @inserted.is_empty()))
+}
+
+// The same, for the character after the boundary.
+fn Change.parts_from_next(self, boundary: Int, side: Side) -> Bool {
+  @start == boundary and (@start < @end or (side == :before and not @inserted.is_empty()))
 }
 
 spec fn Change.applied_to(self, chars: [Char]) -> [Char] {

@@ -26,6 +26,23 @@ test "a range doesn't grow at its ends, and reports the first edit inside it" {
   expect carry(at(2, 4), [change(3, 3, "x", 7), change(4, 6, "", 8)], side) == :lost(8)
 }
 
+test "a position is changed once edits have parted it from both of its neighbors" {
+  side = each(Side.all)
+  span = each(at(3), at(3, 3))
+  expect carry(span, [change(1, 3, "xx", 7), change(3, 5, "y", 8)], side) == :changed(span, 8)
+  expect carry(span, [change(3, 5, "", 7), change(2, 3, "x", 8), change(3, 4, "", 9)], side)
+    == :changed(span, 8)
+  expect carry(span, [change(1, 3, "xx"), change(2, 3, "y"), change(3, 3, "")], side) == :kept(span)
+}
+
+test "an insertion parts a position from the neighbor on one side" {
+  retyped = [change(2, 5, "", 7), change(2, 2, "xy", 8)]
+  expect carry(at(2), retyped, :before) == :kept(at(2))
+  expect carry(at(2), retyped, :after) == :changed(at(4), 8)
+  expect carry(at(5), retyped, :before) == :changed(at(2), 8)
+  expect carry(at(5), retyped, :after) == :kept(at(4))
+}
+
 // No character is used twice, so each can be found again by searching for it.
 test "after many edits, a range that's kept has the same characters" (
   steps: List<(u8, u8, u8)>,

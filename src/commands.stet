@@ -7,7 +7,7 @@ import ./counting { Document }
 import ./detect { fitting, unexplained }
 import ./entries { BadEntry }
 import ./excerpts { Excerpt }
-import ./locator { Locator }
+import ./locator { Locator, Span }
 import ./places { Place }
 import ./report { Report, explain }
 import ./verdict
@@ -42,14 +42,12 @@ pub fn carry_all(document: Document, how: Carrying, edits: [Excerpt], places: [P
   writer = Locator(edited, how.target)
   var report = Report {}
   for place in places {
-    add_fate(
-      edit report,
-      place,
-      carry(reader.read(place), changes, how.side),
-      writer,
-    ) catch problem {
+    span = reader.read(place) catch problem {
       report.add_refusal(place, explain(reader, problem))
+      continue
     }
+
+    add_fate(edit report, place, span, carry(span, changes, how.side), writer)
   }
 
   report
@@ -80,17 +78,36 @@ fn read_change(locator: Locator, excerpt: Excerpt) -> Change {
   Change { start: span.start, end: span.end else span.start, inserted: excerpt.chars, line_number }
 }
 
-fn add_fate(edit report: Report, place: Place, fate: Fate, writer: Locator) {
+fn add_fate(edit report: Report, place: Place, span: Span, fate: Fate, writer: Locator) {
   match fate {
-    :kept(span) => report.add_answer(place, express(writer, span))
-    :changed(span, line_number) => report.add_answer(
-      place,
-      express(writer, span),
-      warning: "changed: the edit on line {line_number} altered its text",
-    )
+    :kept(moved) => add_moved(edit report, place, moved, writer)
+    :changed(moved, line_number) => {
+      effect = if span.is_empty() { "left it beside none of its text" } else { "altered its text" }
+      add_moved(
+        edit report,
+        place,
+        moved,
+        writer,
+        "changed: the edit on line {line_number} {effect}",
+      )
+    }
     :lost(line_number) =>
       report.add_refusal(place, "lost: the edit on line {line_number} replaced the text around it")
   }
+}
+
+fn add_moved(
+  edit report: Report,
+  place: Place,
+  moved: Span,
+  writer: Locator,
+  warning: Str? = none,
+) {
+  answer = express(writer, moved) catch problem {
+    return report.add_refusal(place, explain(writer, problem))
+  }
+
+  report.add_answer(place, answer, warning)
 }
 
 pub fn detect_all(document: Document, search: Search, samples: [Excerpt]) -> Report {

@@ -39,6 +39,9 @@ pub fn Locator.switched_to(take self, convention: Convention) -> Locator {
 
 pub fn Span.fits(self, size: Int) -> Bool { 0 <= @start <= (@end else @start) <= size }
 
+// True of a single position, and of an empty range.
+pub fn Span.is_empty(self) -> Bool { (@end else @start) == @start }
+
 pub fn Locator.write(self, span: Span) -> Place {
   require span.fits(@ruler.last_boundary())
   claim if succeeds { @names_span(result, span) }
