@@ -104,7 +104,11 @@ fn add_moved(
   warning: Str? = none,
 ) {
   answer = express(writer, moved) catch problem {
-    return report.add_refusal(place, explain(writer, problem))
+    reason = explain(writer, problem)
+    return report.add_refusal(
+      place,
+      if warning is some(given) { "{given}; {reason}" } else { reason },
+    )
   }
 
   report.add_answer(place, answer, warning)

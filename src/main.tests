@@ -139,6 +139,15 @@ test "carry reports a position whose neighbors were replaced one at a time" with
   })
 }
 
+test "carry says that a range was changed, even if what's left has no name" with scenarios {
+  with_tool(() => {
+    reason = "nothing is counted before the range's end, so it can't be written as inclusive"
+    write_file("edits", `0-4 ""`)
+    expect run_command("carry lf edits --from char,end=last-char 0-4")
+      == troubled("0-4\t-\tchanged: the edit on line 1 altered its text; {reason}\n")
+  })
+}
+
 test "carry follows an edit that changes a line ending" with scenarios {
   with_tool(() => {
     write_file("edits", `0:3-0:4 ""` + "\n" + `1:3-2:0 ""`)
