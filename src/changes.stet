@@ -22,9 +22,38 @@ pub fn Change.apply(self, edit chars: List<Char>) {
 }
 
 pub fn carry(span: Span, changes: [Change], side: Side) -> Fate {
+  require span.start <= (span.end else span.start)
+
+  // Whatever the text was, a place stays inside it, and one that's kept still has its text.
+  claim every chars: List<Char> {
+    if span.fits(chars.size) and all_apply(changes, chars) {
+      match result {
+        :kept(moved) => has_same_text(chars, span, after_all(changes, chars), moved)
+        :changed(moved, _) => is_within(moved, after_all(changes, chars))
+        :lost(_) => true
+      }
+    }
+  }
+
   var current = span, first_change: Int? = none
   var has_previous = true, has_next = true
-  for change in changes {
+  for index, change in changes {
+    invariant (current.end is none) == (span.end is none)
+    invariant if span.is_empty() { current.is_empty() }
+    invariant if span.is_empty() { (first_change is none) == (has_previous or has_next) }
+    invariant every chars: List<Char> {
+      if span.fits(chars.size) and all_apply(changes[..index], chars) {
+        edited = after_all(changes[..index], chars)
+        is_within(current, edited)
+          and if span.is_empty() {
+            (not has_previous or edited.get(current.start - 1) == chars.get(span.start - 1))
+              and (not has_next or edited.get(current.start) == chars.get(span.start))
+          } else {
+            first_change is not none or has_same_text(chars, span, edited, current)
+          }
+      }
+    }
+
     if change.parts_from_previous(current.start, side) { has_previous = false }
     if change.parts_from_next(current.start, side) { has_next = false }
 
@@ -77,6 +106,35 @@ fn Change.parts_from_next(self, boundary: Int, side: Side) -> Bool {
 
 spec fn Change.applied_to(self, chars: [Char]) -> [Char] {
   if @end > chars.size { chars } else { chars[..@start] + @inserted + chars[@end..] }
+}
+
+pub spec fn after_all(changes: [Change], chars: [Char]) -> [Char] {
+  last = changes.last() else return chars
+  last.applied_to(after_all(changes[..changes.size - 1], chars))
+}
+
+// True if each change is inside the text that the ones before it left.
+pub spec fn all_apply(changes: [Change], chars: [Char]) -> Bool {
+  last = changes.last() else return true
+  earlier = changes[..changes.size - 1]
+  all_apply(earlier, chars) and last.end <= after_all(earlier, chars).size
+}
+
+spec fn is_within(span: Span, chars: [Char]) -> Bool {
+  0 <= span.start <= (span.end else span.start) <= chars.size
+}
+
+// A range has to cover the same text. An empty place has to have the same neighbor on one side,
+// which may be the start or the end of the text.
+pub spec fn has_same_text(chars: [Char], span: Span, edited: [Char], moved: Span) -> Bool {
+  if not is_within(span, chars) or not is_within(moved, edited) { return false }
+  if (moved.end is none) != (span.end is none) { return false }
+
+  end = span.end else span.start
+  edited[moved.start..(moved.end else moved.start)] == chars[span.start..end]
+    and (span.start < end
+      or edited.get(moved.start - 1) == chars.get(span.start - 1)
+      or edited.get(moved.start) == chars.get(span.start))
 }
 
 // A position is lost only if it's inside the replaced text. Otherwise it still has all the same
