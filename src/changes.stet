@@ -1,4 +1,5 @@
 // What an edit does to a text, and to the places in it.
+import ./journey { Journey }
 import ./locator { Span }
 
 // Replaces the characters between two boundaries. `line_number` is its line in the list of edits.
@@ -35,10 +36,18 @@ pub fn carry(span: Span, changes: [Change], side: Side) -> Fate {
     }
   }
 
+  // There are no false alarms, and the edit that's blamed is the first one at fault.
+  spec journey = Journey { span, changes, side }
+  claim journey.ends_in(result)
+
   var current = span, first_change: Int? = none
   var has_previous = true, has_next = true
   for index, change in changes {
-    invariant (current.end is none) == (span.end is none)
+    invariant journey.is_at(index, current) and journey.first_to_split(index) is none
+    invariant current.start <= (current.end else current.start)
+    invariant first_change == journey.first_to_disturb(index)
+    invariant has_previous == journey.has_neighbor(index, :before)
+    invariant has_next == journey.has_neighbor(index, :after)
     invariant if span.is_empty() { current.is_empty() }
     invariant if span.is_empty() { (first_change is none) == (has_previous or has_next) }
     invariant every chars: List<Char> {
@@ -152,6 +161,7 @@ pub proof fn position_keeps_its_text(chars: [Char], change: Change, boundary: Si
 }
 
 // A range is never turned around, and it covers the same text unless the edit is said to alter it.
+// If it's said to, the text does differ, unless the edit put back just what it removed.
 pub proof fn range_keeps_its_text(
   chars: [Char],
   change: Change,
@@ -168,5 +178,12 @@ pub proof fn range_keeps_its_text(
       and 0 <= moved.start <= moved_end <= edited.size
       and (change.alters(Span { start, end })
         or edited[moved.start..moved_end] == chars[start..end])
+  }
+
+  claim if change.alters(Span { start, end })
+      and change.carry_span(Span { start, end }, side) is some(moved) {
+    moved.end is some(moved_end)
+      and (edited[moved.start..moved_end] != chars[start..end]
+        or chars[change.start..change.end] == change.inserted)
   }
 }
