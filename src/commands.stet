@@ -1,6 +1,6 @@
 // What each command does, once its inputs have been read.
 import ./candidates { Search }
-import ./changes { Change, Fate, Side, carry }
+import ./changes { Change, Fate, Side, after_all, all_apply, carry }
 import ./convention { Convention }
 import ./convert { convert, express }
 import ./counting { Document }
@@ -8,6 +8,7 @@ import ./detect { fitting, unexplained }
 import ./entries { BadEntry }
 import ./excerpts { Excerpt }
 import ./locator { Locator, Span }
+import ./meaning { names_nothing, reads_as }
 import ./places { Place }
 import ./report { Report, explain }
 import ./verdict
@@ -59,8 +60,30 @@ fn make_edits(
   convention: Convention,
   edits: [Excerpt],
 ) -> (Document, List<Change>) {
+  // Each edit is made once and in order, and nothing else in the text is changed.
+  spec original = old document
+  claim if succeeds {
+    are_changes_for(original, convention, edits, result.1)
+      and is_after(original, result.1, result.0)
+  }
+
+  // It fails only at an edit whose place isn't in the text that the earlier ones left.
+  claim if fails {
+    any made: List<Change> {
+      made.size < edits.size
+        and are_changes_for(original, convention, edits[..made.size], made)
+        and any current: Document {
+          is_after(original, made, current)
+            and names_nothing(current, convention, edits[made.size].place)
+        }
+    }
+  }
+
   var changes = List<Change>()
-  for excerpt in edits {
+  for index, excerpt in edits {
+    invariant are_changes_for(original, convention, edits[..index], changes)
+    invariant is_after(original, changes, document)
+
     change = read_change(Locator(document, convention), excerpt)
     change.apply(edit document.chars)
     changes.push(change)
@@ -70,6 +93,14 @@ fn make_edits(
 }
 
 fn read_change(locator: Locator, excerpt: Excerpt) -> Change {
+  claim if succeeds {
+    is_change_for(locator.ruler.document, locator.convention(), excerpt, result)
+  }
+
+  claim if fails {
+    names_nothing(locator.ruler.document, locator.convention(), excerpt.place)
+  }
+
   line_number = excerpt.line_number
   span = locator.read(excerpt.place) catch problem {
     fail BadEntry { line_number, reason: explain(locator, problem) }
@@ -128,4 +159,43 @@ pub fn detect_all(document: Document, search: Search, samples: [Excerpt]) -> Rep
     remarks: outcome + verdict.caveats(document, search, found),
     has_trouble: found.is_empty(),
   }
+}
+
+// The rest is for the claims.
+
+spec fn are_changes_for(
+  original: Document,
+  convention: Convention,
+  edits: [Excerpt],
+  changes: [Change],
+) -> Bool {
+  changes.size == edits.size
+    and all_apply(changes, original.chars)
+    and every index, change in changes {
+      any current: Document {
+        is_after(original, changes[..index], current)
+          and is_change_for(current, convention, edits[index], change)
+      }
+    }
+}
+
+spec fn is_change_for(
+  document: Document,
+  convention: Convention,
+  excerpt: Excerpt,
+  change: Change,
+) -> Bool {
+  span = Span {
+    start: change.start,
+    end: if excerpt.place.end is none { none } else { change.end },
+  }
+
+  reads_as(document, convention, excerpt.place, span)
+    and change.end == (span.end else span.start)
+    and change.inserted == excerpt.chars
+    and change.line_number == excerpt.line_number
+}
+
+spec fn is_after(original: Document, changes: [Change], edited: Document) -> Bool {
+  edited.chars == after_all(changes, original.chars) and identical(edited.widths, original.widths)
 }

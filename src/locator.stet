@@ -203,9 +203,7 @@ fn Locator.mark_of(self, position: Position) -> Mark {
 // The rest is for the claims.
 
 pub spec fn Locator.names_span(self, place: Place, span: Span) -> Bool {
-  if not @names(place.start, span.start) { return false }
-  end = span.end else return place.end is none
-  place.end is some(position) and @names_end(position, end)
+  meaning.names_span(@ruler.document, @convention(), place, span)
 }
 
 pub spec fn Locator.names(self, position: Position, boundary: Int) -> Bool {

@@ -1,7 +1,33 @@
 // Defines what a position means in a convention. Only claims use this, and it's never built.
 import ./convention { Convention }
-import ./counting { Counting, Document, line_at, marks_rise, offset_at, share_a_mark }
-import ./places { Position }
+import ./counting { Counting, Document, is_preferred, line_at, marks_rise, offset_at, share_a_mark }
+import ./locator { Span }
+import ./places { Place, Position }
+
+// True if the place names this span, and means it rather than any other that it names.
+pub spec fn reads_as(document: Document, convention: Convention, place: Place, span: Span) -> Bool {
+  span.fits(document.chars.size)
+    and names_span(document, convention, place, span)
+    and is_preferred(document, convention.counting, span.start)
+    and is_preferred(document, convention.counting, span.end else span.start)
+}
+
+pub spec fn names_nothing(document: Document, convention: Convention, place: Place) -> Bool {
+  every span: Span {
+    not (span.fits(document.chars.size) and names_span(document, convention, place, span))
+  }
+}
+
+pub spec fn names_span(
+  document: Document,
+  convention: Convention,
+  place: Place,
+  span: Span,
+) -> Bool {
+  if not names(document, convention, place.start, span.start) { return false }
+  end = span.end else return place.end is none
+  place.end is some(position) and names_end(document, convention, position, end)
+}
 
 pub spec fn names(
   document: Document,
