@@ -2,13 +2,13 @@
 import ./candidates { Search }
 import ./changes { Change, Fate, Side, after_all, all_apply, carry }
 import ./convention { Convention }
-import ./convert { convert, express }
+import ./convert { convert, express, is_answer_for }
 import ./counting { Document }
 import ./detect { fitting, unexplained }
 import ./entries { BadEntry }
 import ./excerpts { Excerpt }
 import ./locator { Locator, Span }
-import ./meaning { names_nothing, reads_as }
+import ./meaning { names_nothing, names_span, reads_as }
 import ./places { Place }
 import ./report { Report, explain }
 import ./verdict
@@ -19,6 +19,15 @@ pub fn convert_all(
   target: Convention,
   places: [Place],
 ) -> Report {
+  // Each answer names the same place as the question that it's printed beside.
+  claim before Report.add_answer(_, place, answer, _) {
+    any span: Span {
+      reads_as(document, source, place, span)
+        and names_span(document, target, answer.place, span)
+        and answer.is_exact == reads_as(document, target, answer.place, span)
+    }
+  }
+
   reader = Locator(document, source)
   writer = Locator(document, target)
   var report = Report {}
@@ -38,6 +47,17 @@ pub data Carrying { source: Convention, edits_in: Convention, target: Convention
 
 // Fails with BadEntry if an edit can't be made, since no answer would then be right.
 pub fn carry_all(document: Document, how: Carrying, edits: [Excerpt], places: [Place]) -> Report {
+  // A place is read in the original text, carried through every edit, and written in the final one.
+  claim before add_fate(_, place, span, fate, used) {
+    reads_as(document, how.source, place, span)
+      and used.convention() == how.target
+      and any made: List<Change> {
+        are_changes_for(document, how.edits_in, edits, made)
+          and is_after(document, made, used.ruler.document)
+          and fate == carry(span, made, how.side)
+      }
+  }
+
   (edited, changes) = make_edits(document, how.edits_in, edits)
   reader = Locator(document, how.source)
   writer = Locator(edited, how.target)
@@ -110,6 +130,15 @@ fn read_change(locator: Locator, excerpt: Excerpt) -> Change {
 }
 
 fn add_fate(edit report: Report, place: Place, span: Span, fate: Fate, writer: Locator) {
+  // Only a place that's kept is answered without a warning.
+  claim before Report.add_answer(_, asked, answer, warning) {
+    asked == place and match fate {
+      :kept(moved) => is_answer_for(writer, answer, moved) and warning is none
+      :changed(moved, _) => is_answer_for(writer, answer, moved) and warning is not none
+      :lost(_) => false
+    }
+  }
+
   match fate {
     :kept(moved) => add_moved(edit report, place, moved, writer)
     :changed(moved, line_number) => {

@@ -30,9 +30,7 @@ pub fn convert(source: Locator, target: Locator, place: Place) -> Answer {
   claim if fails :no_last_char {
     not target.can_write(source.read(place))
   } else if fails {
-    every span: Span {
-      not (span.fits(source.ruler.last_boundary()) and source.names_span(place, span))
-    }
+    source.names_nothing(place)
   }
 
   express(target, source.read(place))

@@ -61,11 +61,7 @@ pub fn Locator.read(self, place: Place) -> Span {
   claim if succeeds { @prefers_span(result) }
 
   // A place is refused only if it names nothing in the text.
-  claim if fails {
-    every span: Span {
-      not (span.fits(@ruler.last_boundary()) and @names_span(place, span))
-    }
-  }
+  claim if fails { @names_nothing(place) }
 
   start = @read_position(place.start)
   written_end = place.end else return Span { start, end: none }
@@ -204,6 +200,10 @@ fn Locator.mark_of(self, position: Position) -> Mark {
 
 pub spec fn Locator.names_span(self, place: Place, span: Span) -> Bool {
   meaning.names_span(@ruler.document, @convention(), place, span)
+}
+
+pub spec fn Locator.names_nothing(self, place: Place) -> Bool {
+  meaning.names_nothing(@ruler.document, @convention(), place)
 }
 
 pub spec fn Locator.names(self, position: Position, boundary: Int) -> Bool {
