@@ -13,25 +13,63 @@ pub data Search {
 
 // Conventions that share a counting are next to each other.
 pub fn list(document: Document, search: Search) -> List<Convention> {
+  claim every convention: Convention {
+    result.has(convention) == is_tried(document, search, convention)
+  }
+
   countings(document, search).flat_map(counting => {
     numberings(counting, search).map(numbering => Convention { counting, numbering })
   })
 }
 
 fn countings(document: Document, search: Search) -> List<Counting> {
+  claim every counting: Counting {
+    result.has(counting) == is_counting_tried(document, search, counting)
+  }
+
   has_crlf = document.has_crlf()
   has_tab = document.chars.has('\t')
   var found = List<Counting>()
-  for unit in Unit.all {
+  for units_done, unit in Unit.all {
+    invariant every counting: Counting {
+      found.has(counting)
+        == (Int(counting.unit) < units_done and is_counting_tried(document, search, counting))
+    }
+
     if unit == :column and not search.has_widths { continue }
-    for skips_bom in off_and_on(document.chars.first() == byte_order_mark) {
+    for boms_done, skips_bom in off_and_on(document.chars.first() == byte_order_mark) {
+      invariant every counting: Counting {
+        is_done = Int(counting.unit) < units_done
+          or (counting.unit == unit and boms_done > if counting.skips_bom { 1 } else { 0 })
+        found.has(counting) == (is_done and is_counting_tried(document, search, counting))
+      }
+
+      spec earlier = found
       if unit != :column {
         for crlf_as_one in off_and_on(has_crlf) {
           found.push(Counting { unit, crlf_as_one, skips_bom })
         }
       }
 
-      for tabs in tab_settings(unit, has_tab, search) {
+      spec without_lines = found
+      prove every counting: Counting {
+        found.has(counting)
+          == (earlier.has(counting)
+            or (counting.unit == unit
+              and counting.skips_bom == skips_bom
+              and not counting.by_line
+              and is_counting_tried(document, search, counting)))
+      }
+
+      settings = tab_settings(unit, has_tab, search)
+      for index, tabs in settings {
+        invariant every counting: Counting {
+          found.has(counting)
+            == (without_lines.has(counting)
+              or (counting == Counting { unit, by_line: true, tabs: counting.tabs, skips_bom }
+                and settings[..index].has(counting.tabs)))
+        }
+
         found.push_unique(Counting { unit, by_line: true, tabs, skips_bom })
       }
     }
@@ -49,6 +87,10 @@ fn tab_settings(unit: Unit, has_tab: Bool, search: Search) -> List<Tabs> {
 }
 
 fn numberings(counting: Counting, search: Search) -> List<Numbering> {
+  claim every numbering: Numbering {
+    result.has(numbering) == (plain_numbering(search, counting, numbering) == numbering)
+  }
+
   var found = List<Numbering>()
   for first_line in 0..=if counting.by_line { 1 } else { 0 } {
     for first_offset in 0..=1 {
@@ -65,4 +107,53 @@ fn ends(counting: Counting, search: Search) -> List<End> {
   // If every character is one unit long, the two inclusive ends are the same.
   if counting.unit == :char and counting.tabs == :stops(1) { return [:after, :last_char] }
   [:after, :last_unit, :last_char]
+}
+
+// The rest is for the claims.
+
+// Every convention that's in scope is tried, in its plain form.
+pub spec fn is_tried(document: Document, search: Search, convention: Convention) -> Bool {
+  is_in_scope(document, search, convention.counting)
+    and plain_form(document, search, convention) == convention
+}
+
+spec fn is_counting_tried(document: Document, search: Search, counting: Counting) -> Bool {
+  is_in_scope(document, search, counting) and plain_counting(document, counting) == counting
+}
+
+// This is every counting that has a name, except for columns with no table of widths, a tab setting
+// that wasn't asked for, and crlf=1 within lines.
+pub spec fn is_in_scope(document: Document, search: Search, counting: Counting) -> Bool {
+  if not counting.by_line {
+    return counting.unit != :column and counting.tabs == :stops(1)
+  }
+
+  if counting.crlf_as_one or (counting.unit == :column and not search.has_widths) { return false }
+  counting.tabs == :stops(1) or search.tabs.has(counting.tabs) or not document.chars.has('\t')
+}
+
+// The convention without the options that can't show in this text and these samples.
+pub spec fn plain_form(document: Document, search: Search, convention: Convention) -> Convention {
+  counting = plain_counting(document, convention.counting)
+  Convention { counting, numbering: plain_numbering(search, counting, convention.numbering) }
+}
+
+spec fn plain_counting(document: Document, counting: Counting) -> Counting {
+  Counting {
+    ..counting,
+    tabs: if document.chars.has('\t') { counting.tabs } else { usual_tabs(counting.unit) },
+    crlf_as_one: counting.crlf_as_one and document.has_crlf(),
+    skips_bom: counting.skips_bom and document.chars.get(0) == '\u{feff}',
+  }
+}
+
+spec fn plain_numbering(search: Search, counting: Counting, numbering: Numbering) -> Numbering {
+  var plain = numbering
+  if not counting.by_line { plain.first_line = 0 }
+  if not search.has_ranges { plain.end = :after }
+  if plain.end == :last_unit and counting.unit == :char and counting.tabs == :stops(1) {
+    plain.end = :last_char
+  }
+
+  plain
 }

@@ -34,6 +34,8 @@ pub fn Document.is_crlf_at(self, at: Int) -> Bool {
 }
 
 pub fn Document.has_crlf(self) -> Bool {
+  claim result == any at in 0..@chars.size - 1 { @chars[at] == '\r' and @chars[at + 1] == '\n' }
+
   for at in 0..@chars.size {
     if @is_crlf_at(at) { return true }
   }
