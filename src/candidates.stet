@@ -1,7 +1,9 @@
 // Lists the conventions that are worth trying on a text. An option that can't make a difference
 // there is left out, or it would only repeat each answer.
 import ./convention { Convention, End, Numbering, usual_tabs }
-import ./counting { Counting, Document, Tabs, Unit, byte_order_mark }
+import ./counting { Counting, Document, Tabs, Unit, byte_order_mark, line_at, offset_at }
+import ./meaning { last_counted, names, names_end }
+import ./places { Position }
 
 pub const common_tabs: List<Tabs> = [:stops(2), :stops(4), :stops(8)]
 
@@ -156,4 +158,45 @@ spec fn plain_numbering(search: Search, counting: Counting, numbering: Numbering
   }
 
   plain
+}
+
+// Leaving out those options loses nothing, since the plain form writes each place in the same way.
+pub proof fn plain_form_writes_alike(
+  document: Document,
+  search: Search,
+  convention: Convention,
+  boundary: Int,
+) {
+  require 0 <= boundary <= document.chars.size
+
+  spec plain = plain_form(document, search, convention)
+  claim every position: Position {
+    names(document, plain, position, boundary) == names(document, convention, position, boundary)
+  }
+
+  claim if search.has_ranges {
+    every position: Position {
+      names_end(document, plain, position, boundary)
+        == names_end(document, convention, position, boundary)
+    }
+  }
+
+  last = last_counted(document, convention.counting, boundary)
+  plain_counting_counts_alike(document, convention.counting, boundary)
+  if last >= 0 {
+    plain_counting_counts_alike(document, convention.counting, last)
+  }
+}
+
+proof fn plain_counting_counts_alike(document: Document, counting: Counting, boundary: Int) {
+  require 0 <= boundary <= document.chars.size
+
+  spec plain = plain_counting(document, counting)
+  claim line_at(document, plain, boundary) == line_at(document, counting, boundary)
+  claim offset_at(document, plain, boundary) == offset_at(document, counting, boundary)
+  claim last_counted(document, plain, boundary) == last_counted(document, counting, boundary)
+
+  if boundary > 0 {
+    plain_counting_counts_alike(document, counting, boundary - 1)
+  }
 }

@@ -1,12 +1,12 @@
 import ./texts { document_of }
 
-fn names(text: Str, search: Search) -> List<Text> {
+fn tried_names(text: Str, search: Search) -> List<Text> {
   list(document_of(text), search).map(found => found.name())
 }
 
 test "a plain text is tried with each unit and base" {
   search = Search { tabs: common_tabs, has_widths: false, has_ranges: false }
-  expect names("a\nb", search) == ["byte", "utf16", "char"].flat_map(unit => {
+  expect tried_names("a\nb", search) == ["byte", "utf16", "char"].flat_map(unit => {
     "U U@1 line:U line:U@1 line@1:U line@1:U@1".replace("U", unit).words().map(name => "{name}")
   })
 }

@@ -1,10 +1,10 @@
 // What each command does, once its inputs have been read.
-import ./candidates { Search }
+import ./candidates { Search, is_tried }
 import ./changes { Change, Fate, Side, after_all, all_apply, carry }
 import ./convention { Convention }
 import ./convert { convert, express, is_answer_for }
 import ./counting { Document }
-import ./detect { fitting, unexplained }
+import ./detect { explains_all, fitting, unexplained }
 import ./entries { BadEntry }
 import ./excerpts { Excerpt }
 import ./locator { Locator, Span }
@@ -175,6 +175,17 @@ fn add_moved(
 }
 
 pub fn detect_all(document: Document, search: Search, samples: [Excerpt]) -> Report {
+  // The names that are printed are of just the conventions that are tried and explain every sample.
+  claim any named: List<Convention> {
+    result.text == list_names(named)
+      and result.has_trouble == named.is_empty()
+      and every convention: Convention {
+        named.has(convention)
+          == (is_tried(document, search, convention)
+            and explains_all(document, convention, samples))
+      }
+  }
+
   tried = candidates.list(document, search)
   found = fitting(document, tried, samples)
   outcome = if found.is_empty() {
@@ -184,11 +195,13 @@ pub fn detect_all(document: Document, search: Search, samples: [Excerpt]) -> Rep
   }
 
   Report {
-    text: found.map(named => "{named.name()}\n").join(""),
+    text: list_names(found),
     remarks: outcome + verdict.caveats(document, search, found),
     has_trouble: found.is_empty(),
   }
 }
+
+fn list_names(found: [Convention]) -> Text { found.map(named => "{named.name()}\n").join("") }
 
 // The rest is for the claims.
 

@@ -1,5 +1,6 @@
 // Decides which conventions explain a tool's samples. A sample is a place that the tool reported,
 // and the word that it should cover, or start at if it's a single position.
+import ./candidates { Search, is_in_scope, is_tried, plain_form, plain_form_writes_alike }
 import ./convention { Convention }
 import ./counting { Document }
 import ./excerpts { Excerpt }
@@ -10,6 +11,10 @@ import ./meaning { names, names_end }
 // that place just as the tool did.
 pub spec fn explains(document: Document, convention: Convention, sample: Excerpt) -> Bool {
   any start in 0..=document.chars.size { explains_at(document, convention, sample, start) }
+}
+
+pub spec fn explains_all(document: Document, convention: Convention, samples: [Excerpt]) -> Bool {
+  every sample in samples { explains(document, convention, sample) }
 }
 
 spec fn explains_at(
@@ -33,12 +38,9 @@ pub fn fitting(
   samples: [Excerpt],
 ) -> List<Convention> {
   // A convention is named only if it explains every sample, and none that does is left out.
-  claim every named in result {
-    every sample in samples { explains(document, named, sample) }
-  }
-
-  claim every candidate in candidates {
-    result.has(candidate) or any sample in samples { not explains(document, candidate, sample) }
+  claim every convention: Convention {
+    result.has(convention)
+      == (candidates.has(convention) and explains_all(document, convention, samples))
   }
 
   var found = List<Convention>()
@@ -59,9 +61,22 @@ pub fn unexplained(
   candidates: [Convention],
   samples: [Excerpt],
 ) -> List<Excerpt> {
+  claim every sample: Excerpt {
+    result.has(sample)
+      == (samples.has(sample)
+        and every candidate in candidates { not explains(document, candidate, sample) })
+  }
+
   var remaining = copy samples
   var locator = Locator(document, candidates.first() else return remaining)
-  for candidate in candidates {
+  for index, candidate in candidates {
+    invariant identical(locator.ruler.document, document)
+    invariant every sample: Excerpt {
+      remaining.has(sample)
+        == (samples.has(sample)
+          and every done in candidates[..index] { not explains(document, done, sample) })
+    }
+
     locator = locator.switched_to(candidate)
     remaining.retain(sample => not fits(locator, sample))
   }
@@ -70,9 +85,7 @@ pub fn unexplained(
 }
 
 fn fits_all(locator: Locator, samples: [Excerpt]) -> Bool {
-  claim result == every sample in samples {
-    explains(locator.ruler.document, locator.convention(), sample)
-  }
+  claim result == explains_all(locator.ruler.document, locator.convention(), samples)
 
   samples.all(sample => fits(locator, sample))
 }
@@ -98,4 +111,30 @@ fn fits_at(locator: Locator, sample: Excerpt, start: Int) -> Bool {
   if locator.ruler.document.chars.slice(start, end) != sample.chars { return false }
   reported_end = sample.place.end else return true
   locator.write_end(end) == reported_end
+}
+
+// If the tool's own convention is in scope, its plain form is tried and fits, and so is named.
+pub proof fn true_convention_is_found(
+  document: Document,
+  search: Search,
+  convention: Convention,
+  samples: [Excerpt],
+) {
+  require is_in_scope(document, search, convention.counting)
+  require search.has_ranges or every sample in samples { sample.place.end is none }
+  require explains_all(document, convention, samples)
+
+  spec plain = plain_form(document, search, convention)
+  claim is_tried(document, search, plain) and explains_all(document, plain, samples)
+
+  prove every sample in samples {
+    every start in 0..=document.chars.size {
+      if explains_at(document, convention, sample, start) {
+        explains_at(document, plain, sample, start)
+      }
+    }
+  } by {
+    plain_form_writes_alike(document, search, convention, start)
+    plain_form_writes_alike(document, search, convention, start + sample.chars.size)
+  }
 }
