@@ -156,6 +156,25 @@ test "carry follows an edit that changes a line ending" with scenarios {
   })
 }
 
+test "carry counts tab stops and wide characters afresh after an edit" with scenarios {
+  with_tool(() => {
+    write_file("edits", "0:0 語語a\n")
+    command = "carry lf edits --widths widths 0:4-0:8 0:12 --from line:column,tabs="
+    expect run_command("{command}4") == answered("0:4-0:8\t0:8-0:12\n0:12\t0:16\n")
+    expect run_command("{command}fixed-4") == answered("0:4-0:8\t0:9-0:13\n0:12\t0:17\n")
+  })
+}
+
+test "carry counts a CR or a byte order mark once an edit makes it ordinary" with scenarios {
+  with_tool(() => {
+    command = "carry crlf edits --edits-in char --from char,crlf=1,bom=0,end=last-char 5-5"
+    write_file("edits", "2 x\n")
+    expect run_command(command) == answered("5-5\t6-6\n")
+    write_file("edits", each("0 x\n", "4 x\n"))
+    expect run_command(command) == answered("5-5\t7-7\n")
+  })
+}
+
 test "an edit that splits a character stops the run" with scenarios {
   with_tool(() => {
     write_file("edits", "0 x\n8-9 y\n")
