@@ -1,6 +1,7 @@
 // Runs the real main on drawn texts and conventions, and compares all of its answers with a
 // model's.
 import json
+import sim
 import server/scenarios { CommandResult, run_command }
 import ./main as program
 import ./model { Model, ShortText, all_spans, nameable, summarize }
@@ -124,4 +125,93 @@ test "carry agrees with the model on every position and range" (
   conventions = "--from {source.name()} --edits-in {edits_in.name()} --to {target.name()}"
   command = "carry text list {conventions} --side {drawn.side.name}"
   expect_answers(run_on(text, script.list, command, asked), asked, answers)
+}
+
+// Spells out the names that NOTES.md says are tried on a text, with no --tabs.
+fn names_tried(text: Str, has_ranges: Bool) -> List<Text> {
+  var found = List<Text>()
+  for unit in ["byte", "utf16", "char", "column"] {
+    if unit != "column" {
+      crlf = if text.contains("\r\n") { "|,crlf=1" } else { "" }
+      found += combinations([unit, "|@1", crlf])
+    }
+
+    tabs = match (unit, text.has('\t')) {
+      ("column", true) => ",tabs=1|,tabs=2|,tabs=4|,tabs=8"
+      ("column", false) => ",tabs=8"
+      (_, true) => "|,tabs=2|,tabs=4|,tabs=8"
+      (_, false) => ""
+    }
+
+    found += combinations(["line:|line@1:", unit, "|@1", tabs])
+  }
+
+  bom = if text.starts_with("\u{feff}") { "|,bom=0" } else { "" }
+  found.flat_map(name => {
+    is_one_unit_each = name.contains("char") and not name.contains("tabs")
+    ends = if is_one_unit_each { "|,end=last-char" } else { "|,end=last-unit|,end=last-char" }
+    combinations([name, bom, if has_ranges { ends } else { "" }])
+  })
+}
+
+// Joins one choice from each part, in every way. A part has | between its choices.
+fn combinations(parts: [Str]) -> List<Text> {
+  first = parts.first() else return [""]
+  rests = combinations(parts[1..])
+  first.split('|').list().flat_map(choice => rests.map(rest => choice + rest))
+}
+
+data DrawnSample { at: u8, size: Few, is_range: Bool }
+type DrawnSamples = List<DrawnSample> where 1 <= it.size <= 4
+
+test "detect finds a drawn tool, and names just the conventions that the model says fit" (
+  pieces: ShortText,
+  has_bom: Bool,
+  drawn: DrawnSamples,
+) with scenarios {
+  text = (if has_bom { "\u{feff}" } else { "" }) + text_of(pieces)
+  chars = text.char_list()
+  tool = sim.one_of(names_tried(text, drawn.any(sample => sample.is_range)))
+  model = Model(text, Convention.parse(tool))
+  samples = drawn.map(sample => {
+    start = Int(sample.at) % (chars.size + 1)
+    end = min(start + sample.size, chars.size)
+    range = if sample.is_range { model.write(Span { start, end }) } else { none }
+    place = range else model.write(Span { start, end: none }) else panic("a position has a name")
+    Excerpt { line_number: 0, place, chars: chars[start..end] }
+  })
+
+  has_ranges = samples.any(sample => sample.place.end is not none)
+  expected = names_tried(text, has_ranges).filter(name => {
+    other = Model(text, Convention.parse(name))
+    samples.all(sample => other.explains(sample.place, sample.chars))
+  })
+
+  list = samples.map(sample => excerpt_line(sample.place, sample.chars)).join("")
+  outcome = run_on(text, list, "detect text list")
+  named = outcome.stdout.lines().map(name => "{name}")
+  expect outcome.exit_code == 0 and named.sorted() == expected.sorted()
+  expect named.has(if has_ranges { tool[..] } else { tool.cut_text(",end").0 })
+}
+
+test "detect singles out every tool that it tries, given enough samples" with scenarios {
+  text = "\u{feff}a\té語\r\n\t😀b"
+  chars = text.char_list()
+  tool = each(names_tried(text, true))
+  model = Model(text, Convention.parse(tool))
+
+  // Only a sample at the byte order mark tells utf16 from utf16@1,bom=0.
+  var list = excerpt_line(try model.write(Span { start: 0, end: none }), chars[..1])
+  for start in 1..chars.size {
+    list.add(excerpt_line(try model.write(Span { start, end: start + 1 }), [chars[start]]))
+  }
+
+  // The table gives a byte order mark no width, so bom=0 can't show in columns.
+  named = run_on(text, list, "detect text list").stdout
+  if tool.contains("column") {
+    expect named.lines().has(tool)
+    expect named.replace(",bom=0", "") == "{tool}\n".replace(",bom=0", "").repeat(2)
+  } else {
+    expect named == "{tool}\n"
+  }
 }

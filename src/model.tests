@@ -41,6 +41,16 @@ pub fn Model.read(self, place: Place) -> Span? {
   if start <= end { Span { start, end } } else { none }
 }
 
+pub fn Model.explains(self, place: Place, word: [Char]) -> Bool {
+  for start in 0..=@chars.size {
+    end = start + word.size
+    span = Span { start, end: place.end.map(_ => end) }
+    if @chars.slice(start, end) == word and @write(span) == place { return true }
+  }
+
+  false
+}
+
 // The fields that follow the question on a line of output, as `summarize` leaves them.
 pub fn Model.answer(self, span: Span, take warnings: List<Text> = []) -> Text {
   place = @write(span) else return "-\t{(warnings + ["nothing is counted"]).join("; ")}"
