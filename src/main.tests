@@ -53,6 +53,30 @@ test "convert says what's wrong with each place, and answers the others" with sc
         """)
     expect run_command("convert lf --widths widths --from line:column --to byte 0:3")
       == troubled("0:3\t-\t0:3 is inside a tab, between 0:0 and 0:8\n")
+    expect run_command("convert lf --from byte --to char 0:3")
+      == troubled("0:3\t-\t0:3 has the wrong form, since byte takes an offset with no line\n")
+  })
+}
+
+test "the largest numbers are past the end of the file" with scenarios {
+  with_tool(() => {
+    far = "{Int.max_value()}:{Int.max_value()}"
+    end = each("after", "last-unit", "last-char")
+    expect run_command("convert lf --from line@1:byte@1,end={end} --to char 1:1-{far}")
+      == troubled("1:1-{far}\t-\t{far} is past the end of the file, at 3:1\n")
+  })
+}
+
+test "the table's widths apply to a lone CR, but not to a tab or a line ending" with scenarios {
+  with_tool(() => {
+    write_file("controls", "0..1F 5\n")
+    write_file("mixed", "\t\ra\r\nb")
+    expect run_command(
+      "convert mixed --widths controls --from line:column --to char 0:8 0:13 0:14 0:19 1:0"
+    )
+      == troubled(
+        "0:8\t1\n0:13\t2\n0:14\t3\n0:19\t-\t0:19 is past the end of its line, at 0:14\n1:0\t5\n"
+      )
   })
 }
 
@@ -101,6 +125,11 @@ test "input that can't be used is refused before anything is printed" with scena
       == refused("\"x\" isn't {place_forms}")
     expect run_command("convert lf --from byte --to char", input: "0\nx")
       == refused("standard input, line 2: expected {place_forms}")
+    expect run_command("convert lf --from byte --to char", input: [u8(0xE9)])
+      == refused("standard input isn't UTF-8")
+    expect run_command("carry lf empty --from byte --edits-in line:column 0")
+      == refused("--edits-in: columns need a table of widths, so add --widths FILE")
+    expect run_command("convert lf --from byte 0") is CommandResult { exit_code: 2, stdout: "", .. }
   })
 }
 
@@ -232,6 +261,21 @@ test "detect says what the samples leave open" with scenarios {
 
         """,
     }
+  })
+}
+
+test "detect gives advice on each choice that's still open, and on no other" with scenarios {
+  with_tool(() => {
+    (text, sample, choices) = each(
+      ("😀a\n😀a", "1:4 a", ["what lines count from"]),
+      ("😀a\t", "0:4 a", ["tabs"]),
+      ("😀a\r\n", "4 a", ["whether CR LF counts as one"]),
+      ("😀ab", "4-5 ab", ["what a range's end names"]),
+    )
+
+    write_file("text", text)
+    advice = detect("text", sample).stderr.lines().filter_map(line => line.strip_prefix("- "))
+    expect advice.map(line => line.cut(':').0) == choices
   })
 }
 

@@ -22,3 +22,22 @@ test "a character can't be given two widths" {
     reason: "U+005A is listed twice",
   }
 }
+
+type Code = Int where 0 <= it <= 20
+type Rows = List<(Code, Code, u8)> where it.size <= 4
+
+test "rows can come in any order, and are refused just when they overlap" (drawn: Rows) {
+  rows = drawn.map(((a, b, width)) => Row { first: min(a, b), last: max(a, b), width })
+  source = rows.map(row => "{row.first.hex(1)}..{row.last.hex(4)} {row.width}\n").join("")
+  overlaps = rows.any(row => rows.count(other => other.first <= row.first <= other.last) > 1)
+  if overlaps {
+    expect Widths.parse(source) fails BadEntry { .. }
+    return
+  }
+
+  widths = Widths.parse(source)
+  for code in 0..=21 {
+    listed = rows.first_where(row => row.first <= code <= row.last)
+    expect widths.columns(Char(u8(code))) == (listed?.width else 1)
+  }
+}
