@@ -63,17 +63,22 @@ pub fn carry(span: Span, changes: [Change], side: Side) -> Fate {
       }
     }
 
-    if change.parts_from_previous(current.start, side) { has_previous = false }
-    if change.parts_from_next(current.start, side) { has_next = false }
+    // Most edits don't touch the place. One after it does nothing, and one before it only moves it.
+    if change.start > (current.end else current.start) { continue }
+    if change.end >= current.start {
+      if change.parts_from_previous(current.start, side) { has_previous = false }
+      if change.parts_from_next(current.start, side) { has_next = false }
 
-    // An empty place has no text of its own, so it needs one of the neighbors that it began with.
-    keeps_its_text = if span.is_empty() {
-      has_previous or has_next
-    } else {
-      not change.alters(current)
+      // An empty place has no text of its own, so it needs one of the neighbors that it began with.
+      is_intact = if span.is_empty() {
+        has_previous or has_next
+      } else {
+        not change.alters(current)
+      }
+
+      if first_change is none and not is_intact { first_change = change.line_number }
     }
 
-    if first_change is none and not keeps_its_text { first_change = change.line_number }
     current = change.carry_span(current, side) else return :lost(change.line_number)
   }
 
