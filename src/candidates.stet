@@ -39,14 +39,7 @@ fn countings(document: Document, search: Search) -> List<Counting> {
     }
 
     if unit == :column and not search.has_widths { continue }
-    for boms_done, skips_bom in off_and_on(document.chars.first() == byte_order_mark) {
-      invariant every counting: Counting {
-        is_done = Int(counting.unit) < units_done
-          or (counting.unit == unit and boms_done > if counting.skips_bom { 1 } else { 0 })
-        found.has(counting) == (is_done and is_counting_tried(document, search, counting))
-      }
-
-      spec earlier = found
+    for skips_bom in off_and_on(document.chars.first() == byte_order_mark) {
       if unit != :column {
         for crlf_as_one in off_and_on(has_crlf) {
           found.push(Counting { unit, crlf_as_one, skips_bom })
@@ -54,15 +47,6 @@ fn countings(document: Document, search: Search) -> List<Counting> {
       }
 
       spec without_lines = found
-      prove every counting: Counting {
-        found.has(counting)
-          == (earlier.has(counting)
-            or (counting.unit == unit
-              and counting.skips_bom == skips_bom
-              and not counting.by_line
-              and is_counting_tried(document, search, counting)))
-      }
-
       settings = tab_settings(unit, has_tab, search)
       for index, tabs in settings {
         invariant every counting: Counting {
@@ -181,11 +165,7 @@ pub proof fn plain_form_writes_alike(
     }
   }
 
-  last = last_counted(document, convention.counting, boundary)
   plain_counting_counts_alike(document, convention.counting, boundary)
-  if last >= 0 {
-    plain_counting_counts_alike(document, convention.counting, last)
-  }
 }
 
 proof fn plain_counting_counts_alike(document: Document, counting: Counting, boundary: Int) {

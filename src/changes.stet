@@ -36,7 +36,7 @@ pub fn carry(span: Span, changes: [Change], side: Side) -> Fate {
     }
   }
 
-  // There are no false alarms, and the edit that's blamed is the first one at fault.
+  // It's lost or changed just when an edit splits or disturbs it, and the first such is blamed.
   spec journey = Journey { span, changes, side }
   claim journey.ends_in(result)
 
@@ -49,7 +49,6 @@ pub fn carry(span: Span, changes: [Change], side: Side) -> Fate {
     invariant has_previous == journey.has_neighbor(index, :before)
     invariant has_next == journey.has_neighbor(index, :after)
     invariant if span.is_empty() { current.is_empty() }
-    invariant if span.is_empty() { (first_change is none) == (has_previous or has_next) }
     invariant every chars: List<Char> {
       if span.fits(chars.size) and all_apply(changes[..index], chars) {
         edited = after_all(changes[..index], chars)

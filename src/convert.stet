@@ -45,7 +45,6 @@ pub fn express(target: Locator, span: Span) -> Answer {
 
   place = target.write(span)
   read_back = target.read(place)
-  proof prefers_every_span(target, span)
   Answer { place, is_exact: read_back == span }
 }
 

@@ -182,11 +182,13 @@ pub proof fn only_one_is_preferred(document: Document, counting: Counting, early
     early == late
   }
 
+  // The next boundary has the same mark, so `early` can only be preferred if it's before a CR LF.
   if early < late {
     marks_rise(document, counting, early, early + 1)
     marks_rise(document, counting, early + 1, late)
   }
 
+  // Even then, the mark has to stop at the LF, and that boundary isn't preferred.
   if early + 1 < late {
     marks_rise(document, counting, early + 1, early + 2)
     marks_rise(document, counting, early + 2, late)

@@ -73,7 +73,6 @@ pub fn Locator.read(self, place: Place) -> Span {
       if span.fits(@ruler.last_boundary()) and span.end is some(other_end) {
         ends_share_a_mark(self, written_end, end, other_end)
         marks_rise(@ruler.document, @ruler.counting, span.start, other_end)
-        marks_rise(@ruler.document, @ruler.counting, end, start)
         only_one_is_preferred(@ruler.document, @ruler.counting, end, start)
       }
     }
@@ -134,7 +133,6 @@ pub fn Locator.write_end(self, end: Int) -> Position? {
   for last in reverse 0..end {
     invariant last_counted(@ruler.document, @ruler.counting, end)
       == last_counted(@ruler.document, @ruler.counting, last)
-    invariant is_mark_of(@ruler.document, @ruler.counting, last, after)
 
     mark = @ruler.mark(last)
     if mark == after { continue }
@@ -246,7 +244,6 @@ proof fn end_is_in_last_char(locator: Locator, position: Position, end: Int, at:
   claim at == last
 
   if at != last {
-    marks_rise(locator.ruler.document, locator.ruler.counting, last, last + 1)
     marks_rise(locator.ruler.document, locator.ruler.counting, min(at, last) + 1, max(at, last))
   }
 }
@@ -262,7 +259,6 @@ proof fn ends_share_a_mark(locator: Locator, position: Position, a: Int, b: Int)
       and locator.names_end(position, a)
       and locator.names_end(position, b) {
     last = last_counted(locator.ruler.document, locator.ruler.counting, a)
-    marks_rise(locator.ruler.document, locator.ruler.counting, last, last + 1)
     end_is_in_last_char(locator, position, b, last)
   }
 }

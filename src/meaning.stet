@@ -91,7 +91,6 @@ pub proof fn nothing_counted_between(
 
   if early < late {
     marks_rise(document, counting, early, late - 1)
-    marks_rise(document, counting, late - 1, late)
     nothing_counted_between(document, counting, early, late - 1)
   }
 }
