@@ -61,12 +61,28 @@ Columns need `--widths FILE`. Each line has a hexadecimal code point or range an
 
 ## What's proved and what's tested
 
-These are proved for every text and convention, against the definitions at the end of src/counting.stet and in src/meaning.stet:
-- A converted position or range names the same place as the one that was given, so one inside a character is never moved. A single position is refused only if it isn't on a character boundary.
-- Byte, sixteen-bit and character positions convert back exactly at every character boundary, whatever the line endings. That leaves out `crlf=1` and `bom=0`, which skip a character.
-- A convention is named only if it explains every sample, and every one that's tried and does so is named.
-- An edit loses a place only if it replaces the text around the position, or around an end of the range. Otherwise a position keeps all the text on one side of it, and a range covers the same text unless the edit is found to alter it.
+These are proved for every text and convention, against the definitions in src/meaning.stet and src/journey.stet, and at the ends of src/counting.stet and src/candidates.stet.
 
-These are only tested, against a slow model, Python's encoders and worked examples: that valid ranges are accepted and convert back, following a whole list of edits and reporting what they changed, marking inexact answers, the choice of conventions to try, reading the inputs (the width table too), and all that's printed. Arithmetic and indexes that aren't proved safe are checked as it runs.
+**Converting**
+- An answer names the same place as the position or range that was given, so one inside a character is never moved.
+- A place is refused only if it names nothing in the text, or if it's to get an inclusive end and nothing is counted before that end.
+- An answer is inexact just when it would be read as another place. Every other answer converts back to what was given, even in columns.
+- Byte, sixteen-bit and character positions and ranges always convert back exactly, whatever the line endings. That leaves out `crlf=1` and `bom=0`, which skip a character, and an inclusive end for the empty range at the start of the file.
+
+**Carrying, through any list of edits**
+- Each edit is made once, at its place in the text that the earlier ones left, and is refused only if that place isn't there. Places are read in the original text, and answers are counted in the final one.
+- If an answer isn't marked `changed`, a range covers the same text as before, and a position or an empty range has the same neighbor on at least one side. The start or the end of the file can be that neighbor.
+- A place is lost just when one edit replaces the text around it, or around one of its ends. Otherwise it's changed just when an edit removes or inserts text inside the range, or when edits part a position or an empty range from both of its neighbors. The first edit at fault is the one that's blamed.
+
+**Detecting**
+- A convention is named just when it's tried and explains every sample.
+- Every convention is tried, apart from columns without `--widths`, other tab settings than those above, `line:` with `crlf=1`, and options that can't show in this file and these samples. Leaving out those options hides nothing: if your tool uses one, a convention is named that writes this file's positions in the same way, and its ranges too if any sample is a range.
+
+The proofs start from inputs that have been read, and stop at answers that are still to be worded. So these are only tested:
+- Reading the command line, conventions, places, edits, samples and the table of widths, and seeing whether any sample is a range. The proofs take each character's width as given.
+- That each place gets one line, in order, and that the commands refuse no more places than the rules above do.
+- All that's printed, including the names of conventions, the reason for a refusal and `detect`'s advice, and the exit codes.
+
+The tests run all three commands against slow models, on drawn texts in every kind of convention, and against Python's encoders and worked examples. The proofs are about runs that finish. Arithmetic and indexes that aren't proved safe are checked as it runs.
 
 The file is held in memory, at about five bytes for each of its own. On 100 MB, converting a million ranges or detecting from 100,000 samples takes 10 to 20 seconds. Each edit counts the file again, at about 2 ms for each megabyte.
