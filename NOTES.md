@@ -24,7 +24,7 @@
 - An edit whose own place is invalid stops the run with exit code 2, since no answer after it could be trusted.
 - The text of an edit or a sample is taken as written, and its line endings aren't changed to match the file's. Bare text loses the whitespace around it.
 - A position at either edge of replaced text stays at that edge. An empty range moves as a position does. The start and the end of the file count as its neighbors.
-- `changed` and `lost` go by what the edits touched, and not by comparing texts. So they're reported even if the same text was put back.
+- `changed` and `lost` go by what the edits touched, and not by comparing texts. So they're reported even if the same text was put back, or an insertion was undone.
 - `detect` refuses an empty list of samples, and never names a near miss.
 - `detect` tries tab settings and `bom=0` only if the file has a tab or a byte order mark. It tries `crlf=1` only for offsets from the start of a file that has a CR LF.
 - A file that isn't valid UTF-8 is refused.

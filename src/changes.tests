@@ -43,6 +43,12 @@ test "an insertion parts a position from the neighbor on one side" {
   expect carry(at(5), retyped, :after) == :kept(at(4))
 }
 
+test "a side counts as altered even if the insertion there was undone" {
+  undone = [change(2, 2, "\r\n"), change(2, 4, "")]
+  expect carry(at(2), undone, :before) == :kept(at(2))
+  expect carry(at(2), undone + [change(0, 2, "", 3)], :before) == :changed(at(0), 3)
+}
+
 // No character is used twice, so each can be found again by searching for it.
 test "after many edits, a range that's kept has the same characters" (
   steps: List<(u8, u8, u8)>,

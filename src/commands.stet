@@ -142,7 +142,12 @@ fn add_fate(edit report: Report, place: Place, span: Span, fate: Fate, writer: L
   match fate {
     :kept(moved) => add_moved(edit report, place, moved, writer)
     :changed(moved, line_number) => {
-      effect = if span.is_empty() { "left it beside none of its text" } else { "altered its text" }
+      effect = if span.is_empty() {
+        "and an earlier one altered both of its sides"
+      } else {
+        "altered its text"
+      }
+
       add_moved(
         edit report,
         place,

@@ -115,7 +115,12 @@ test "carry agrees with the model on every position and range" (
       :kept(moved) => writer.answer(moved)
       :changed(moved, line) => {
         has_text = span.end is some(end) and end > span.start
-        effect = if has_text { "altered its text" } else { "left it beside none of its text" }
+        effect = if has_text {
+          "altered its text"
+        } else {
+          "and an earlier one altered both of its sides"
+        }
+
         writer.answer(moved, ["changed: the edit on line {line} {effect}"])
       }
       :lost(line) => "-\tlost: the edit on line {line} replaced the text around it"

@@ -161,7 +161,7 @@ test "carry reports places that an edit lost or changed" with scenarios {
 
 test "carry reports a position whose neighbors were replaced one at a time" with scenarios {
   with_tool(() => {
-    changed = "changed: the edit on line 2 left it beside none of its text"
+    changed = "changed: the edit on line 2 and an earlier one altered both of its sides"
     write_file("edits", "1-3 t\n2-4 ea\n")
     expect run_command("carry lf edits --from char 1 3 3-3 5")
       == troubled("1\t1\n3\t2\t{changed}\n3-3\t2-2\t{changed}\n5\t4\n")

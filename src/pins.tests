@@ -11,11 +11,14 @@ pub fn fate_of(size: Size, span: Span, changes: [Change], side: Side) -> Fate {
   items.insert(span.start, :start_pin)
 
   first = surroundings(items)
-  var changed_by: Int? = none
+  var changed_by: Int? = none, has_previous = true, has_next = true
   for change in changes {
     items = edited(items, change, side) else return :lost(change.line_number)
     now = surroundings(items)
-    has_a_neighbor = now.previous == first.previous or now.next == first.next
+    if now.previous != first.previous { has_previous = false }
+    if now.next != first.next { has_next = false }
+
+    has_a_neighbor = has_previous or has_next
     is_intact = if first.inside.is_empty() { has_a_neighbor } else { now.inside == first.inside }
     if not is_intact and changed_by is none { changed_by = change.line_number }
   }
