@@ -235,6 +235,14 @@ test "detect names the convention of each kind of tool" with scenarios {
   })
 }
 
+test "detect finds a tool that counts CR LF as one within lines" with scenarios {
+  with_tool(() => {
+    write_file("text", "é😀\r\nb\r\n")
+    sample = each(`0:0-0:3 "é😀\r\n"`, `0:3-0:3 "\n"`, `1:0-0:3 ""`)
+    expect detect("text", sample).stdout.lines().has("line:utf16,crlf=1,end=last-char")
+  })
+}
+
 test "detect tries the tab settings that it's given" with scenarios {
   with_tool(() => {
     write_file("tabbed", "a\té😀b")
