@@ -107,14 +107,14 @@ spec fn is_counting_tried(document: Document, search: Search, counting: Counting
   is_in_scope(document, search, counting) and plain_counting(document, counting) == counting
 }
 
-// This is every counting that has a name, except for columns with no table of widths, a tab setting
-// that wasn't asked for, and crlf=1 within lines.
+// This is every counting that has a name, except for columns with no table of widths, and a tab
+// setting that wasn't asked for.
 pub spec fn is_in_scope(document: Document, search: Search, counting: Counting) -> Bool {
   if not counting.by_line {
     return counting.unit != :column and counting.tabs == :stops(1)
   }
 
-  if counting.crlf_as_one or (counting.unit == :column and not search.has_widths) { return false }
+  if counting.unit == :column and not search.has_widths { return false }
   counting.tabs == :stops(1) or search.tabs.has(counting.tabs) or not document.chars.has('\t')
 }
 
