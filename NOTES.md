@@ -26,5 +26,5 @@
 - A position at either edge of replaced text stays at that edge. An empty range moves as a position does. The start and the end of the file count as its neighbors.
 - `changed` and `lost` go by what the edits touched, and not by comparing texts. So they're reported even if the same text was put back, or an insertion was undone.
 - `detect` refuses an empty list of samples, and never names a near miss.
-- `detect` tries tab settings and `bom=0` only if the file has a tab or a byte order mark. It tries `crlf=1` only for offsets from the start of a file that has a CR LF.
+- `detect` tries tab settings and `bom=0` only if the file has a tab or a byte order mark. It tries `crlf=1` only if the file has a CR LF, and never for columns. With `line:`, a sample also has to be empty, start with LF, or end with CR or LF.
 - A file that isn't valid UTF-8 is refused.

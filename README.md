@@ -76,10 +76,10 @@ These are proved for every text and convention, against the definitions in src/m
 
 **Detecting**
 - A convention is named just when it's tried and explains every sample.
-- Every convention is tried, apart from columns without `--widths`, other tab settings than those above, `line:` with `crlf=1`, and options that can't show in this file and these samples. Leaving out those options hides nothing: if your tool uses one, a convention is named that writes this file's positions in the same way, and its ranges too if any sample is a range.
+- Every convention is tried, apart from columns without `--widths`, other tab settings than those above, and options that can't show in this file and these samples. If your tool uses such an option, its convention is named without it. That writes this file's positions in the same way, and its ranges too if any sample is a range. The exception is `line:` with `crlf=1` when no sample is at a line ending, where the two can differ just after a CR or an LF.
 
 The proofs start from inputs that have been read, and stop at answers that are still to be worded. So these are only tested:
-- Reading the command line, conventions, places, edits, samples and the table of widths, and seeing whether any sample is a range. The proofs take each character's width as given.
+- Reading the command line, conventions, places, edits, samples and the table of widths. The proofs take each character's width as given.
 - That each place gets one line, in order, and that the commands refuse no more places than the rules above do.
 - All that's printed, including the names of conventions, the reason for a refusal and `detect`'s advice, and the exit codes.
 

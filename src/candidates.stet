@@ -2,6 +2,7 @@
 // there is left out, or it would only repeat each answer.
 import ./convention { Convention, End, Numbering, usual_tabs }
 import ./counting { Counting, Document, Tabs, Unit, byte_order_mark, line_at, offset_at }
+import ./excerpts { Excerpt }
 import ./meaning { last_counted, names, names_end }
 import ./places { Position }
 
@@ -10,7 +11,23 @@ pub const common_tabs: List<Tabs> = [:stops(2), :stops(4), :stops(8)]
 pub data Search {
   tabs: List<Tabs>,  // A tab is also tried as a single unit.
   has_widths: Bool,
-  has_ranges: Bool,  // Single positions say nothing about ends.
+  has_ranges: Bool,        // Single positions say nothing about ends.
+  has_line_endings: Bool,  // Within lines, only a sample at a line ending can show crlf=1.
+}
+
+pub fn Search.new(samples: [Excerpt], tabs: [Tabs], has_widths: Bool) -> Search {
+  claim result.suits(samples)
+
+  Search {
+    tabs,
+    has_widths,
+    has_ranges: samples.any(sample => sample.place.end is not none),
+    has_line_endings: samples.any(sample => may_touch_line_ending(sample.chars)),
+  }
+}
+
+fn may_touch_line_ending(word: [Char]) -> Bool {
+  word.is_empty() or word[0] == '\n' or word[word.size - 1] is '\r' | '\n'
 }
 
 // Conventions that share a counting are next to each other.
@@ -46,18 +63,32 @@ fn countings(document: Document, search: Search) -> List<Counting> {
         }
       }
 
-      spec without_lines = found
-      settings = tab_settings(unit, has_tab, search)
-      for index, tabs in settings {
-        invariant every counting: Counting {
-          found.has(counting)
-            == (without_lines.has(counting)
-              or (counting == Counting { unit, by_line: true, tabs: counting.tabs, skips_bom }
-                and settings[..index].has(counting.tabs)))
-        }
+      found.extend(
+        line_countings(
+          Counting { unit, by_line: true, skips_bom },
+          tab_settings(unit, has_tab, search),
+          has_crlf and search.has_line_endings and unit != :column,
+        )
+      )
+    }
+  }
 
-        found.push_unique(Counting { unit, by_line: true, tabs, skips_bom })
-      }
+  found
+}
+
+fn line_countings(plain: Counting, settings: [Tabs], shows_crlf: Bool) -> List<Counting> {
+  claim every counting: Counting {
+    result.has(counting)
+      == (counting == Counting { ..plain, tabs: counting.tabs, crlf_as_one: counting.crlf_as_one }
+        and settings.has(counting.tabs)
+        and (shows_crlf or not counting.crlf_as_one))
+  }
+
+  var found = List<Counting>()
+  for tabs in settings {
+    found.push_unique(Counting { ..plain, tabs, crlf_as_one: false })
+    if shows_crlf {
+      found.push_unique(Counting { ..plain, tabs, crlf_as_one: true })
     }
   }
 
@@ -97,6 +128,14 @@ fn ends(counting: Counting, search: Search) -> List<End> {
 
 // The rest is for the claims.
 
+// True if the search allows for all that these samples can show.
+pub spec fn Search.suits(self, samples: [Excerpt]) -> Bool {
+  every sample in samples {
+    (@has_ranges or sample.place.end is none)
+      and (@has_line_endings or not may_touch_line_ending(sample.chars))
+  }
+}
+
 // Every convention that's in scope is tried, in its plain form.
 pub spec fn is_tried(document: Document, search: Search, convention: Convention) -> Bool {
   is_in_scope(document, search, convention.counting)
@@ -104,7 +143,7 @@ pub spec fn is_tried(document: Document, search: Search, convention: Convention)
 }
 
 spec fn is_counting_tried(document: Document, search: Search, counting: Counting) -> Bool {
-  is_in_scope(document, search, counting) and plain_counting(document, counting) == counting
+  is_in_scope(document, search, counting) and plain_counting(document, search, counting) == counting
 }
 
 // This is every counting that has a name, except for columns with no table of widths, and a tab
@@ -120,17 +159,28 @@ pub spec fn is_in_scope(document: Document, search: Search, counting: Counting) 
 
 // The convention without the options that can't show in this text and these samples.
 pub spec fn plain_form(document: Document, search: Search, convention: Convention) -> Convention {
-  counting = plain_counting(document, convention.counting)
+  counting = plain_counting(document, search, convention.counting)
   Convention { counting, numbering: plain_numbering(search, counting, convention.numbering) }
 }
 
-spec fn plain_counting(document: Document, counting: Counting) -> Counting {
+spec fn plain_counting(document: Document, search: Search, counting: Counting) -> Counting {
   Counting {
     ..counting,
     tabs: if document.chars.has('\t') { counting.tabs } else { usual_tabs(counting.unit) },
-    crlf_as_one: counting.crlf_as_one and document.has_crlf(),
+    crlf_as_one: counting.crlf_as_one
+      and document.has_crlf()
+      and counting.unit != :column
+      and not overlooks_crlf(search, counting),
     skips_bom: counting.skips_bom and document.chars.get(0) == '\u{feff}',
   }
+}
+
+// True if the counting's crlf=1 shows only at line endings, where there's no sample.
+spec fn overlooks_crlf(search: Search, counting: Counting) -> Bool {
+  counting.by_line
+    and counting.crlf_as_one
+    and counting.unit != :column
+    and not search.has_line_endings
 }
 
 spec fn plain_numbering(search: Search, counting: Counting, numbering: Numbering) -> Numbering {
@@ -144,7 +194,16 @@ spec fn plain_numbering(search: Search, counting: Counting, numbering: Numbering
   plain
 }
 
-// Leaving out those options loses nothing, since the plain form writes each place in the same way.
+spec fn splits_crlf(document: Document, boundary: Int) -> Bool {
+  document.chars.get(boundary - 1) == '\r' and document.chars.get(boundary) == '\n'
+}
+
+spec fn follows_cr_or_lf(document: Document, boundary: Int) -> Bool {
+  document.chars.get(boundary - 1) == '\r' or document.chars.get(boundary - 1) == '\n'
+}
+
+// Leaving out those options loses nothing, since the plain form writes each place in the same way,
+// unless it's at a line ending and no sample is.
 pub proof fn plain_form_writes_alike(
   document: Document,
   search: Search,
@@ -154,29 +213,42 @@ pub proof fn plain_form_writes_alike(
   require 0 <= boundary <= document.chars.size
 
   spec plain = plain_form(document, search, convention)
-  claim every position: Position {
-    names(document, plain, position, boundary) == names(document, convention, position, boundary)
+  spec overlooks = overlooks_crlf(search, convention.counting)
+  claim if not (overlooks and splits_crlf(document, boundary)) {
+    every position: Position {
+      names(document, plain, position, boundary) == names(document, convention, position, boundary)
+    }
   }
 
-  claim if search.has_ranges {
+  claim if search.has_ranges and not (overlooks and follows_cr_or_lf(document, boundary)) {
     every position: Position {
       names_end(document, plain, position, boundary)
         == names_end(document, convention, position, boundary)
     }
   }
 
-  plain_counting_counts_alike(document, convention.counting, boundary)
+  plain_counting_counts_alike(document, search, convention.counting, boundary)
 }
 
-proof fn plain_counting_counts_alike(document: Document, counting: Counting, boundary: Int) {
+proof fn plain_counting_counts_alike(
+  document: Document,
+  search: Search,
+  counting: Counting,
+  boundary: Int,
+) {
   require 0 <= boundary <= document.chars.size
 
-  spec plain = plain_counting(document, counting)
+  spec plain = plain_counting(document, search, counting)
   claim line_at(document, plain, boundary) == line_at(document, counting, boundary)
-  claim offset_at(document, plain, boundary) == offset_at(document, counting, boundary)
-  claim last_counted(document, plain, boundary) == last_counted(document, counting, boundary)
+  claim if not (overlooks_crlf(search, counting) and splits_crlf(document, boundary)) {
+    offset_at(document, plain, boundary) == offset_at(document, counting, boundary)
+  }
+
+  claim if not (overlooks_crlf(search, counting) and follows_cr_or_lf(document, boundary)) {
+    last_counted(document, plain, boundary) == last_counted(document, counting, boundary)
+  }
 
   if boundary > 0 {
-    plain_counting_counts_alike(document, counting, boundary - 1)
+    plain_counting_counts_alike(document, search, counting, boundary - 1)
   }
 }

@@ -5,7 +5,13 @@ fn tried_names(text: Str, search: Search) -> List<Text> {
 }
 
 test "a plain text is tried with each unit and base" {
-  search = Search { tabs: common_tabs, has_widths: false, has_ranges: false }
+  search = Search {
+    tabs: common_tabs,
+    has_widths: false,
+    has_ranges: false,
+    has_line_endings: false,
+  }
+
   expect tried_names("a\nb", search) == ["byte", "utf16", "char"].flat_map(unit => {
     "U U@1 line:U line:U@1 line@1:U line@1:U@1".replace("U", unit).words().map(name => "{name}")
   })
@@ -17,11 +23,12 @@ test "options are tried where they matter, each once and under a name that reads
     tabs: [:fixed(3), :fixed(3), :stops(1)],
     has_widths: true,
     has_ranges: true,
+    has_line_endings: true,
   })
 
   for name in [
     "char@1,crlf=1,bom=0,end=last-char", "line@1:column,tabs=fixed-3,end=last-unit",
-    "line:column,tabs=1",
+    "line:column,tabs=1", "line:byte,tabs=fixed-3,crlf=1",
   ] {
     expect found.has(Convention.parse(name))
   }

@@ -180,6 +180,8 @@ fn add_moved(
 }
 
 pub fn detect_all(document: Document, search: Search, samples: [Excerpt]) -> Report {
+  proved require search.suits(samples)
+
   // The names that are printed are of just the conventions that are tried and explain every sample.
   claim any named: List<Convention> {
     result.text == list_names(named)

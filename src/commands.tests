@@ -133,13 +133,11 @@ test "carry agrees with the model on every position and range" (
 }
 
 // Spells out the names that NOTES.md says are tried on a text, with no --tabs.
-fn names_tried(text: Str, has_ranges: Bool) -> List<Text> {
+fn names_tried(text: Str, has_ranges: Bool, has_line_endings: Bool = true) -> List<Text> {
+  crlf = if text.contains("\r\n") { "|,crlf=1" } else { "" }
   var found = List<Text>()
   for unit in ["byte", "utf16", "char", "column"] {
-    if unit != "column" {
-      crlf = if text.contains("\r\n") { "|,crlf=1" } else { "" }
-      found += combinations([unit, "|@1", crlf])
-    }
+    if unit != "column" { found += combinations([unit, "|@1", crlf]) }
 
     tabs = match (unit, text.has('\t')) {
       ("column", true) => ",tabs=1|,tabs=2|,tabs=4|,tabs=8"
@@ -148,7 +146,8 @@ fn names_tried(text: Str, has_ranges: Bool) -> List<Text> {
       (_, false) => ""
     }
 
-    found += combinations(["line:|line@1:", unit, "|@1", tabs])
+    line_crlf = if has_line_endings and unit != "column" { crlf } else { "" }
+    found += combinations(["line:|line@1:", unit, "|@1", tabs, line_crlf])
   }
 
   bom = if text.starts_with("\u{feff}") { "|,bom=0" } else { "" }
@@ -187,7 +186,11 @@ test "detect finds a drawn tool, and names just the conventions that the model s
   })
 
   has_ranges = samples.any(sample => sample.place.end is not none)
-  expected = names_tried(text, has_ranges).filter(name => {
+  has_line_endings = samples.map(sample => joined(sample.chars)).any(word => {
+    word == "" or word.starts_with("\n") or word.ends_with("\r") or word.ends_with("\n")
+  })
+
+  expected = names_tried(text, has_ranges, has_line_endings).filter(name => {
     other = Model(text, Convention.parse(name))
     samples.all(sample => other.explains(sample.place, sample.chars))
   })
@@ -196,7 +199,11 @@ test "detect finds a drawn tool, and names just the conventions that the model s
   outcome = run_on(text, list, "detect text list")
   named = outcome.stdout.lines().map(name => "{name}")
   expect outcome.exit_code == 0 and named.sorted() == expected.sorted()
-  expect named.has(if has_ranges { tool[..] } else { tool.cut_text(",end").0 })
+
+  // The tool is named without the options that these samples can't show.
+  shown = if has_ranges { tool[..] } else { tool.cut_text(",end").0 }
+  hides_crlf = tool.starts_with("line") and not has_line_endings
+  expect named.has(if hides_crlf { shown.replace(",crlf=1", "") } else { shown })
 }
 
 test "detect singles out every tool that it tries, given enough samples" with scenarios {

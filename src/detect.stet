@@ -121,7 +121,7 @@ pub proof fn true_convention_is_found(
   samples: [Excerpt],
 ) {
   require is_in_scope(document, search, convention.counting)
-  require search.has_ranges or every sample in samples { sample.place.end is none }
+  require search.suits(samples)
   require explains_all(document, convention, samples)
 
   spec plain = plain_form(document, search, convention)

@@ -126,11 +126,11 @@ fn run_detect(file: cli.File, sample_file: cli.File, options: DetectOptions) -> 
     fail BadInput { message: "{sample_file.text()} has no samples" }
   }
 
-  search = Search {
+  search = Search(
+    samples,
     tabs: if tabs.is_empty() { common_tabs } else { tabs },
     has_widths: options.widths is not none,
-    has_ranges: samples.any(sample => sample.place.end is not none),
-  }
+  )
 
   commands.detect_all(document, search, samples)
 }

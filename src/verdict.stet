@@ -9,7 +9,7 @@ table Choice | advice: Str {
   lines      | "what lines count from: add a word that's on another line"
   base       | "what offsets count from: add a word at the start of a line"
   tabs       | "tabs: add words that come after tabs, at the start and in the middle of a line"
-  crlf       | "whether CR LF counts as one: add a word that comes after one"
+  crlf       | "whether CR LF counts as one: add a word that comes after one, and a sample that starts at its LF"
   bom        | "whether the byte order mark counts: add a word on the first line, or use a file without one"
   end        | "what a range's end names: add a word that ends with an emoji"
 }
