@@ -111,16 +111,14 @@ pub fn Locator.boundaries_at(self, position: Position) -> (Int, Int) {
   }
 
   mark = @mark_of(position) catch _ { return (0, 0) }
-  stop = (@ruler.last_up_to(mark) else return (0, 0)) + 1
-  var first = stop
-  while first > 0 and @ruler.mark(first - 1) == mark { first -= 1 }
+  last = @ruler.last_up_to(mark) else return (0, 0)
+  if @ruler.mark(last) == mark { return (@ruler.first_sharing(last), last + 1) }
 
-  prove every earlier in 0..first { not @names(position, earlier) } by {
-    marks_rise(@ruler.document, @ruler.counting, earlier, first - 1)
-    marks_rise(@ruler.document, @ruler.counting, first - 1, stop - 1)
+  prove every earlier in 0..=last { not @names(position, earlier) } by {
+    marks_rise(@ruler.document, @ruler.counting, earlier, last)
   }
 
-  (first, stop)
+  (0, 0)
 }
 
 pub fn Locator.write_end(self, end: Int) -> Position? {
@@ -130,17 +128,13 @@ pub fn Locator.write_end(self, end: Int) -> Position? {
   after = @ruler.mark(end)
   if @numbering.end == :after { return @position_of(after) }
 
-  for last in reverse 0..end {
-    invariant last_counted(@ruler.document, @ruler.counting, end)
-      == last_counted(@ruler.document, @ruler.counting, last)
+  last = @ruler.first_sharing(end) - 1
+  prove last == last_counted(@ruler.document, @ruler.counting, end)
+  if last < 0 { return none }
 
-    mark = @ruler.mark(last)
-    if mark == after { continue }
-    if @numbering.end == :last_char or mark.line != after.line { return @position_of(mark) }
-    return @position_of(Mark { line: after.line, offset: after.offset - 1 })
-  }
-
-  none
+  mark = @ruler.mark(last)
+  if @numbering.end == :last_char or mark.line != after.line { return @position_of(mark) }
+  @position_of(Mark { line: after.line, offset: after.offset - 1 })
 }
 
 fn Locator.read_end(self, position: Position) -> Int {

@@ -1,7 +1,7 @@
 // Goes from a boundary to its mark and back, without walking the whole text each time.
 import ./counting {
   Counting, Document, Mark, counts_everything, is_mark_of, is_preferred, line_at, marks_rise,
-  offset_at,
+  offset_at, share_a_mark,
 }
 
 // A ruler keeps the mark of every 32nd boundary, so it's small, and a long line costs no extra.
@@ -104,6 +104,40 @@ pub fn Ruler.last_up_to(self, mark: Mark) -> Int? {
 
     middle = (low + high + 1) / 2
     if mark.is_before(@mark(middle)) { high = middle - 1 } else { low = middle }
+  }
+
+  low
+}
+
+// Returns the first boundary that has the same mark as this one.
+pub fn Ruler.first_sharing(self, boundary: Int) -> Int {
+  require 0 <= boundary <= @last_boundary()
+  claim 0 <= result <= boundary
+  claim every other in 0..=boundary {
+    share_a_mark(@document, @counting, other, boundary) == (other >= result)
+  }
+
+  mark = @mark(boundary)
+  var low = 0, high = boundary
+  while low < high {
+    invariant share_a_mark(@document, @counting, high, boundary)
+    invariant low == 0 or not share_a_mark(@document, @counting, low - 1, boundary)
+
+    // Most marks aren't shared, which a look at the previous boundary settles.
+    probe = if high == boundary { high - 1 } else { (low + high) / 2 }
+    if @mark(probe) == mark { high = probe } else { low = probe + 1 }
+  }
+
+  prove every other in 0..=boundary {
+    share_a_mark(@document, @counting, other, boundary) == (other >= low)
+  } by {
+    if other < low {
+      marks_rise(@document, @counting, other, low - 1)
+      marks_rise(@document, @counting, low - 1, boundary)
+    } else {
+      marks_rise(@document, @counting, low, other)
+      marks_rise(@document, @counting, other, boundary)
+    }
   }
 
   low
