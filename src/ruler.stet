@@ -96,17 +96,18 @@ pub fn Ruler.last_up_to(self, mark: Mark) -> Int? {
   }
 
   if mark.line < 0 or mark.offset < 0 { return none }
-  var low = 0, high = @last_boundary()
-  while low < high {
-    // Marks never go backward, so the answer stays between low and high.
-    invariant not @is_past(low, mark)
-    invariant high == @last_boundary() or @is_past(high + 1, mark)
 
-    middle = (low + high + 1) / 2
-    if mark.is_before(@mark(middle)) { high = middle - 1 } else { low = middle }
+  // Marks never go backward, so the answer is between this checkpoint and the next.
+  checkpoint = @checkpoints.partition_point(kept => not mark.is_before(kept)) - 1
+  var current = @checkpoints[checkpoint]
+  for at in checkpoint * stride..@last_boundary() {
+    invariant is_mark_of(@document, @counting, at, current) and not @is_past(at, mark)
+
+    current = @counting.step(@document, at, current)
+    if mark.is_before(current) { return at }
   }
 
-  low
+  @last_boundary()
 }
 
 // Returns the first boundary that has the same mark as this one.
