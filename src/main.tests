@@ -287,6 +287,16 @@ test "detect gives advice on each choice that's still open, and on no other" wit
   })
 }
 
+test "detect asks for a sample that ends with a tab, if only that can settle the end"
+    with scenarios {
+  with_tool(() => {
+    write_file("text", "\t😀é😀\t\na")
+    outcome = detect("text", "0:5-0:6 é😀\n1:0-1:0 a")
+    expect outcome.stdout == "line:char,tabs=4,end=last-unit\nline:char,tabs=4,end=last-char\n"
+    expect outcome.stderr.contains("ends with a tab")
+  })
+}
+
 test "detect doesn't pass off a tab setting that it couldn't test" with scenarios {
   with_tool(() => {
     expect detect("crlf", "1:1-1:2 x\n0:0-0:2 ab") == CommandResult {
