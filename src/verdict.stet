@@ -11,7 +11,7 @@ table Choice | advice: Str {
   tabs       | "tabs: add words that come after tabs, at the start and in the middle of a line"
   crlf       | "whether CR LF counts as one: add a word that comes after one, and a sample that starts at its LF"
   bom        | "whether the byte order mark counts: add a word on the first line, or use a file without one"
-  end        | "what a range's end names: add a word that ends with an emoji"
+  end        | "what a range's end names: add a word that ends with an emoji, and a sample that ends with a tab that begins a line"
 }
 
 fn Choice.differs(self, a: Convention, b: Convention) -> Bool {

@@ -18,7 +18,7 @@ const requests: List<(Text, Text)> = [
   ("comes after one", "g"),
   ("starts at its LF", "\n"),
   ("ends with an emoji", "d😀"),
-  ("ends with a tab", "a\t"),
+  ("ends with a tab that begins a line", "b\r\n\t"),
 ]
 
 fn sample_of(tool: Model, word: Str) -> Excerpt {
