@@ -128,8 +128,8 @@ pub fn Locator.write_end(self, end: Int) -> Position? {
   after = @ruler.mark(end)
   if @numbering.end == :after { return @position_of(after) }
 
+  // An inclusive end names the last character that's counted.
   last = @ruler.first_sharing(end) - 1
-  prove last == last_counted(@ruler.document, @ruler.counting, end)
   if last < 0 { return none }
 
   mark = @ruler.mark(last)

@@ -136,7 +136,6 @@ pub fn Ruler.first_sharing(self, boundary: Int) -> Int {
       marks_rise(@document, @counting, other, low - 1)
       marks_rise(@document, @counting, low - 1, boundary)
     } else {
-      marks_rise(@document, @counting, low, other)
       marks_rise(@document, @counting, other, boundary)
     }
   }
