@@ -51,13 +51,13 @@ A convention is `UNIT` for offsets from the start of the file, or `line:UNIT`. T
 | `end=last-unit` | A range ends on its last unit, and not just after it. |
 | `end=last-char` | A range ends at the start of its last character. |
 
-So the Language Server Protocol's default is `line:utf16`, and a Python string index is `char`.
+So the Language Server Protocol's default is `line:utf16`, and a Python string index is `char`. But that protocol also ends a line at a CR by itself, and no convention here does.
 
 Columns need `--widths FILE`. Each line has a hexadecimal code point or range and a width, as in `0300..036F 0`. Other characters are one column wide. In every list, blank lines and lines that start with `#` are skipped.
 
 ## Exit codes
 
-0 means that every place was answered without trouble, or that a convention fits. 1 means that a place had trouble, or that none fits. 2 is for input that can't be used, and 3 for lost output.
+0 means that every place was answered without trouble, or that a convention fits. 1 means that a place had trouble, or that none fits. 2 is for input that can't be used, and 3 for lost output. A closed pipe, as after `| head`, ends it quietly with 141.
 
 ## What's proved and what's tested
 
@@ -83,6 +83,6 @@ The proofs start from inputs that have been read, and stop at answers that are s
 - That each place gets one line, in order, and that the commands refuse no more places than the rules above do.
 - All that's printed, including the names of conventions, the reason for a refusal and `detect`'s advice, and the exit codes.
 
-The tests run all three commands against slow models, on drawn texts in every kind of convention, and against Python's encoders and worked examples. The proofs are about runs that finish. Arithmetic and indexes that aren't proved safe are checked as it runs.
+The tests run all three commands against slow models, on drawn texts in every kind of convention, and against Python's encoders and worked examples. One follows `detect`'s advice until a single convention is left. The proofs are about runs that finish. Arithmetic and indexes that aren't proved safe are checked as it runs.
 
-The file is held in memory, at about five bytes for each of its own. On 100 MB, converting a million ranges or detecting from 100,000 samples takes 10 to 20 seconds. Each edit counts the file again, at about 2 ms for each megabyte.
+The file is held in memory, at about five bytes for each of its own. On 100 MB, converting a million ranges takes a few seconds. Detecting from 100,000 samples takes about 15 seconds, or 50 if nothing fits. Each edit counts the file again, at about 2 ms for each megabyte.
