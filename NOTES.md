@@ -1,12 +1,7 @@
 # Notes
 
 ## Open questions about the spec
-- **What is a character?** We take it to be a Unicode code point. So the place between a letter and its combining accent is a character boundary, and so is the place between CR and LF. No convention counts grapheme clusters.
-- **Which text does an edit's range refer to?** We take it to be the text that the edits before it left, as in an editor's change events, and not the original file.
-- **Which place does a column mean, if zero-width characters give it several?** We take the one after them, so that an accent stays with its letter. There's no warning, so a range or an edit in columns also takes in a zero-width space that follows it.
-- **Is a position in trouble if separate edits replace the text on each side of it?** We take rule 3 to say so. It stays at the edge between them and is marked `changed`, so the exit code is 1. Text that's inserted between a position and its neighbor parts them too.
-- **Does a CR by itself end a line?** We take "either line ending" to mean LF and CR LF, so it's an ordinary character. The Language Server Protocol does end a line there, and an option could follow it.
-- **How long may a list of edits be?** We take it to be short if the file is large, since each edit counts the file again. A formatter's thousands of edits to many megabytes would need the text to be kept in pieces.
+- **Does half of a surrogate pair matter in a JSON field that's ignored?** We take it to stop the run anywhere in an edit, and a name that's repeated in one object too.
 
 ## Rules that must always hold
 1. A position inside a character, or outside its line or the file, is reported. It's never moved to a nearby place.
@@ -14,9 +9,14 @@
 3. A position that's carried through edits stays beside the same text. If the text around it was replaced, I'm told so.
 4. A convention is named only if it explains every one of my samples.
 5. Every convention that's tried and explains all my samples is named, so a guess is never passed off as the only answer.
+6. The order in which a batch's edits are listed never changes where a place goes or whether I'm warned, except among insertions at one place.
+7. A place that's carried through batches stays beside the same text, or I'm told that it didn't.
+8. A batch is refused if its edits overlap or one has an invalid place. No edit is ever dropped, trimmed or moved to make it fit.
 
 ## Other rules that a user would notice
+- A character is a code point. So the places between a letter and its combining accent, and between CR and LF, are character boundaries.
 - A line ends at LF. A CR before it belongs to that line, and takes no column.
+- A column that zero-width characters give to several places means the one after them, with no warning. So a range or an edit in columns also takes in a zero-width space that follows it.
 - A file that ends with a line ending has an empty last line, whose start is a valid position.
 - A column or a `crlf=1` offset that's shared by both sides of the CR in a CR LF means the place before the CR.
 - A sample fits if its word is at any of the places that share its position.
@@ -25,8 +25,14 @@
 - With an inclusive end, an empty range ends just before it starts, as in `5-4`. At the start of the file it can't be written.
 - A refusal gives the boundaries near a position as plain positions, even if it was an inclusive end.
 - An edit whose own place is invalid stops the run with exit code 2, since no answer after it could be trusted.
+- In a batch, an insertion of no text alters nothing, but still overlaps a range that it's strictly inside.
+- A batch's invalid places are reported before its overlaps. Of several overlaps, the first in the text is named.
+- Whitespace around `---` is ignored, as on any line of a list.
+- In JSON, `line` and `character` are whole numbers with no fraction or exponent, so `1.0` is refused. So is an array that mixes edits with batches. A syntax error is named by its byte, and not by an edit.
+- JSON places have lines, so an `--edits-in` for them needs `line:`. One that's past the end of its line is refused, though the protocol would move it back.
 - The text of an edit or a sample is taken as written, and its line endings aren't changed to match the file's. Bare text loses the whitespace around it.
 - A position at either edge of replaced text stays at that edge. An empty range moves as a position does. The start and the end of the file count as its neighbors.
+- Text that's inserted between a position and its neighbor parts them, as removing the neighbor does.
 - `changed` and `lost` go by what the edits touched, and not by comparing texts. So they're reported even if the same text was put back, or an insertion was undone.
 - `detect` refuses an empty list of samples, and never names a near miss.
 - `detect` tries tab settings and `bom=0` only if the file has a tab or a byte order mark. With no tab, columns are named with `tabs=8`, whatever `--tabs` says. It tries `crlf=1` only if the file has a CR LF, and never for columns. With `line:`, a sample also has to be empty, start with LF, or end with CR or LF.
