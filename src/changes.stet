@@ -2,18 +2,17 @@
 import ./journey { Journey }
 import ./locator { Span }
 
-// Replaces the characters between two boundaries. `line_number` is its line in the list of edits.
-pub data Change { start: Size, end: Size, inserted: List<Char>, line_number: Int }
-  where start <= end
+// Replaces the characters between two boundaries. `number` is what messages call the edit.
+pub data Change { start: Size, end: Size, inserted: List<Char>, number: Int } where start <= end
 
 // Where a position ends up when text is inserted exactly at it.
 pub type Side = before | after
 
-// Each case but the first has the line number of the first edit that caused it.
+// Each case but the first has the number of the first edit that caused it.
 pub type Fate =
   | kept(Span)
-  | changed(Span, line_number: Int)  // The text in it was edited, or on both sides if it's empty.
-  | lost(line_number: Int)  // The position, or an end of the range, was inside replaced text.
+  | changed(Span, number: Int)  // The text in it was edited, or on both sides if it's empty.
+  | lost(number: Int)           // The position, or an end of the range, was inside replaced text.
 
 pub fn Change.apply(self, edit chars: List<Char>) {
   require @end <= chars.size
@@ -75,13 +74,13 @@ pub fn carry(span: Span, changes: [Change], side: Side) -> Fate {
         not change.alters(current)
       }
 
-      if first_change is none and not is_intact { first_change = change.line_number }
+      if first_change is none and not is_intact { first_change = change.number }
     }
 
-    current = change.carry_span(current, side) else return :lost(change.line_number)
+    current = change.carry_span(current, side) else return :lost(change.number)
   }
 
-  if first_change is some(line_number) { :changed(current, line_number) } else { :kept(current) }
+  if first_change is some(number) { :changed(current, number) } else { :kept(current) }
 }
 
 // Text that's inserted at either end of a range stays outside it. An empty range moves as a

@@ -1,5 +1,5 @@
-fn change(start: Size, end: Size, text: Str, line_number: Int = 1) -> Change {
-  Change { start, end, inserted: text.char_list(), line_number }
+fn change(start: Size, end: Size, text: Str, number: Int = 1) -> Change {
+  Change { start, end, inserted: text.char_list(), number }
 }
 
 fn at(start: Int, end: Int? = none) -> Span { Span { start, end } }
@@ -77,5 +77,5 @@ test "after many edits, a range that's kept has the same characters" (
 }
 
 fn first_change(fate: Fate) -> Int? {
-  if fate is :changed(_, line_number) { line_number } else { none }
+  if fate is :changed(_, number) { number } else { none }
 }

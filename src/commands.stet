@@ -121,12 +121,12 @@ fn read_change(locator: Locator, excerpt: Excerpt) -> Change {
     names_nothing(locator.ruler.document, locator.convention(), excerpt.place)
   }
 
-  line_number = excerpt.line_number
+  number = excerpt.number
   span = locator.read(excerpt.place) catch problem {
-    fail BadEntry { line_number, reason: explain(locator, problem) }
+    fail BadEntry { line_number: number, reason: explain(locator, problem) }
   }
 
-  Change { start: span.start, end: span.end else span.start, inserted: excerpt.chars, line_number }
+  Change { start: span.start, end: span.end else span.start, inserted: excerpt.chars, number }
 }
 
 fn add_fate(edit report: Report, place: Place, span: Span, fate: Fate, writer: Locator) {
@@ -141,23 +141,17 @@ fn add_fate(edit report: Report, place: Place, span: Span, fate: Fate, writer: L
 
   match fate {
     :kept(moved) => add_moved(edit report, place, moved, writer)
-    :changed(moved, line_number) => {
+    :changed(moved, number) => {
       effect = if span.is_empty() {
         "and an earlier one altered both of its sides"
       } else {
         "altered its text"
       }
 
-      add_moved(
-        edit report,
-        place,
-        moved,
-        writer,
-        "changed: the edit on line {line_number} {effect}",
-      )
+      add_moved(edit report, place, moved, writer, "changed: the edit on line {number} {effect}")
     }
-    :lost(line_number) =>
-      report.add_refusal(place, "lost: the edit on line {line_number} replaced the text around it")
+    :lost(number) =>
+      report.add_refusal(place, "lost: the edit on line {number} replaced the text around it")
   }
 }
 
@@ -242,7 +236,7 @@ spec fn is_change_for(
   reads_as(document, convention, excerpt.place, span)
     and change.end == (span.end else span.start)
     and change.inserted == excerpt.chars
-    and change.line_number == excerpt.line_number
+    and change.number == excerpt.number
 }
 
 spec fn is_after(original: Document, changes: [Change], edited: Document) -> Bool {

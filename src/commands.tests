@@ -88,7 +88,7 @@ fn Script.add(edit self, drawn: DrawnEdit, convention: Convention) {
   inserted = text_of(drawn.inserted).char_list()
 
   @list.add(excerpt_line(place, inserted))
-  @changes.push(Change { start, end, inserted, line_number: @changes.size + 1 })
+  @changes.push(Change { start, end, inserted, number: @changes.size + 1 })
   @text = joined(chars[..start] + inserted + chars[end..])
 }
 
@@ -182,7 +182,7 @@ test "detect finds a drawn tool, and names just the conventions that the model s
     end = min(start + sample.size, chars.size)
     range = if sample.is_range { model.write(Span { start, end }) } else { none }
     place = range else model.write(Span { start, end: none }) else panic("a position has a name")
-    Excerpt { line_number: 0, place, chars: chars[start..end] }
+    Excerpt { number: 0, place, chars: chars[start..end] }
   })
 
   has_ranges = samples.any(sample => sample.place.end is not none)

@@ -39,5 +39,5 @@ test "a word can begin or end among zero-width characters" {
 test "a sample is unexplained only if no candidate fits it" {
   samples = excerpts.parse("3-4 x\n2-3 x\n9-10 x\n0-1 y")
   left = unexplained(document_of("é x"), conventions("byte char"), samples)
-  expect left.map(sample => sample.line_number) == [3, 4]
+  expect left.map(sample => sample.number) == [3, 4]
 }

@@ -4,7 +4,7 @@ import json
 import ./entries { Entry }
 import ./places { Place, place_forms }
 
-pub data Excerpt { line_number: Int, place: Place, chars: List<Char> }
+pub data Excerpt { number: Int, place: Place, chars: List<Char> }
 
 pub fn parse(source: Str) -> List<Excerpt> { entries.read(source).map(entry => parse_entry(entry)) }
 
@@ -12,7 +12,7 @@ fn parse_entry(entry: Entry) -> Excerpt {
   place_text = entry.text.words().first() else panic("an entry isn't blank")
   place = Place.parse(place_text) else fail entry.error("expected {place_forms}")
   text = parse_text(entry, entry.text[place_text.size..].trim_start())
-  Excerpt { line_number: entry.line_number, place, chars: text.char_list() }
+  Excerpt { number: entry.line_number, place, chars: text.char_list() }
 }
 
 fn parse_text(entry: Entry, written: Str) -> Text {

@@ -54,7 +54,7 @@ pub spec fn Journey.first_to_split(self, count: Int) -> Int? {
   ends = @ends_after(count - 1)
   splits = (removes(change, ends.start - 1) and removes(change, ends.start))
     or (removes(change, ends.end - 1) and removes(change, ends.end))
-  if splits { change.line_number } else { none }
+  if splits { change.number } else { none }
 }
 
 // The same, for one that edits inside a range, or parts an empty place from its last neighbor.
@@ -68,7 +68,7 @@ pub spec fn Journey.first_to_disturb(self, count: Int) -> Int? {
     edits_inside(change, @ends_after(count - 1))
   }
 
-  if disturbs { change.line_number } else { none }
+  if disturbs { change.number } else { none }
 }
 
 // True if none of the first `count` edits removes that neighbor, or inserts text on its side.

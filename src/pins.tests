@@ -13,19 +13,19 @@ pub fn fate_of(size: Size, span: Span, changes: [Change], side: Side) -> Fate {
   first = surroundings(items)
   var changed_by: Int? = none, has_previous = true, has_next = true
   for change in changes {
-    items = edited(items, change, side) else return :lost(change.line_number)
+    items = edited(items, change, side) else return :lost(change.number)
     now = surroundings(items)
     if now.previous != first.previous { has_previous = false }
     if now.next != first.next { has_next = false }
 
     has_a_neighbor = has_previous or has_next
     is_intact = if first.inside.is_empty() { has_a_neighbor } else { now.inside == first.inside }
-    if not is_intact and changed_by is none { changed_by = change.line_number }
+    if not is_intact and changed_by is none { changed_by = change.number }
   }
 
   (start, end) = find_pins(items)
   moved = Span { start, end: span.end.map(_ => end - 1) }
-  if changed_by is some(line_number) { :changed(moved, line_number) } else { :kept(moved) }
+  if changed_by is some(number) { :changed(moved, number) } else { :kept(moved) }
 }
 
 data Surroundings { previous: Item?, inside: List<Item>, next: Item? }

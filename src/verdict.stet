@@ -49,7 +49,7 @@ pub fn when_none(unexplained: [Excerpt], tried: Int) -> List<Text> {
   }
 
   for sample in unexplained {
-    lines.push("- None explains {sample.place}, on line {sample.line_number} of the samples.")
+    lines.push("- None explains {sample.place}, on line {sample.number} of the samples.")
   }
 
   lines

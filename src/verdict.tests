@@ -24,7 +24,7 @@ const requests: List<(Text, Text)> = [
 fn sample_of(tool: Model, word: Str) -> Excerpt {
   start = text.cut_text(word).0.char_count()
   place = tool.write(Span { start, end: start + word.char_count() }) else panic("a word has a name")
-  Excerpt { line_number: 0, place, chars: word.char_list() }
+  Excerpt { number: 0, place, chars: word.char_list() }
 }
 
 test "following the advice singles out every tool" {
