@@ -14,6 +14,14 @@ pub type Fate =
   | changed(Span, number: Int)  // The text in it was edited, or on both sides if it's empty.
   | lost(number: Int)           // The position, or an end of the range, was inside replaced text.
 
+// In the order of the text, an insertion comes after a range that ends there, and before one that
+// starts there.
+pub fn Change.comes_before(self, other: Change) -> Bool {
+  @start < other.start or (@start == other.start and @end < other.end)
+}
+
+pub fn Change.has_effect(self) -> Bool { @start < @end or not @inserted.is_empty() }
+
 pub fn Change.apply(self, edit chars: List<Char>) {
   require @end <= chars.size
   claim chars == @applied_to(old chars)
