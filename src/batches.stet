@@ -1,10 +1,23 @@
 // A batch is a set of edits that all refer to the same text, and are made at once.
-import ./changes { Change }
+import ./changes { Change, Side }
+import ./locator { Span }
 
 // The changes are in the order of the text. Insertions of nothing are left out, so that a search
 // for the edit that affects a place never has to walk past them.
-pub type Batch { pub readonly changes: List<Change> }
+pub type Batch {
+  pub readonly changes: List<Change>,
+  shifts: List<Int>,  // How far the text before each change moves, and then the rest of it.
+
+  // What the changes come to as a whole, which is all that most places need to know.
+  pub readonly start: Size,
+  pub readonly end: Size,
+  pub readonly growth: Int,
+}
   claim are_apart(@changes) and every change in @changes { change.has_effect() }
+  claim @shifts.size == @changes.size + 1
+  claim every count, shift in @shifts { shift == growth_of(@changes[..count]) }
+  claim every change in @changes { @start <= change.start and change.end <= @end }
+  claim @growth == growth_of(@changes)
 
 // The numbers of two edits that overlap.
 pub data Overlap { first: Int, second: Int }
@@ -22,7 +35,15 @@ pub fn Batch.new(listed: [Change]) -> Batch {
     }
   }
 
-  Batch { changes: ordered.filter(change => change.has_effect()) }
+  effective = ordered.filter(change => change.has_effect())
+  var shifts: List<Int> = [0]
+  for index, change in effective {
+    shifts.push(shifts[index] + change.inserted.size - (change.end - change.start))
+  }
+
+  (start, end) = (effective.first()?.start else 0, effective.last()?.end else 0)
+  growth = shifts[effective.size]
+  Batch { changes: effective, shifts, start, end, growth }
 }
 
 // The stretch from the first change to the last is replaced in one step, so the rest moves once.
@@ -39,6 +60,56 @@ pub fn Batch.apply(self, edit chars: List<Char>) {
   }
 
   chars.replace_range(first.start, end, stretch)
+}
+
+// Text that's inserted at either end of a range stays outside it. An empty range moves as a
+// position does.
+pub fn Batch.carry_span(self, span: Span, side: Side) -> Span {
+  end = span.end else return Span { start: @carry_boundary(span.start, side), end: none }
+  is_empty = span.start == end
+  Span {
+    start: @carry_boundary(span.start, if is_empty { side } else { :after }),
+    end: @carry_boundary(end, if is_empty { side } else { :before }),
+  }
+}
+
+fn Batch.carry_boundary(self, boundary: Int, side: Side) -> Int {
+  boundary + @shifts[@count_before(boundary, side)]
+}
+
+// The number of the first edit that replaces the text around either end of the span.
+pub fn Batch.first_to_split(self, span: Span) -> Int? {
+  @edit_around(span.start) else @edit_around(span.end else span.start)
+}
+
+fn Batch.edit_around(self, boundary: Int) -> Int? {
+  next = try @changes.get(@count_before(boundary, :after))
+  if next.start < boundary { next.number } else { none }
+}
+
+// The same, for one that removes or inserts text inside a range.
+pub fn Batch.first_to_alter(self, start: Int, end: Int) -> Int? {
+  next = try @changes.get(@count_before(start, :after))
+  if next.start < end { next.number } else { none }
+}
+
+// The same, for one that removes the character before the boundary, or puts text between the two.
+pub fn Batch.first_to_part_from_previous(self, boundary: Int, side: Side) -> Int? {
+  index = @count_before(boundary - 1, :after)
+  if index < @count_before(boundary, side) { @changes[index].number } else { none }
+}
+
+// The same, for the character after the boundary.
+pub fn Batch.first_to_part_from_next(self, boundary: Int, side: Side) -> Int? {
+  next = try @changes.get(@count_before(boundary, side))
+  if next.start == boundary { next.number } else { none }
+}
+
+// How many of the changes have their new text before the boundary.
+fn Batch.count_before(self, boundary: Int, side: Side) -> Int {
+  @changes.partition_point(change => {
+    change.end <= boundary and (change.start < boundary or side == :after)
+  })
 }
 
 // The rest is for the claims.
@@ -86,4 +157,8 @@ spec fn up_to_end_of(changes: [Change], chars: [Char]) -> [Char] {
 
 spec fn end_of(changes: [Change]) -> Int {
   if changes.is_empty() { 0 } else { changes[changes.size - 1].end }
+}
+
+pub spec fn growth_of(changes: [Change]) -> Int {
+  changes.sum(change => change.inserted.size - (change.end - change.start))
 }

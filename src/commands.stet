@@ -1,4 +1,5 @@
 // What each command does, once its inputs have been read.
+import ./batches { Batch }
 import ./candidates { Search, is_tried }
 import ./changes { Change, Fate, Side, after_all, all_apply, carry }
 import ./convention { Convention }
@@ -51,14 +52,14 @@ pub fn carry_all(document: Document, how: Carrying, edits: [Excerpt], places: [P
   claim before add_fate(_, place, span, fate, used) {
     reads_as(document, how.source, place, span)
       and used.convention() == how.target
-      and any made: List<Change> {
-        are_changes_for(document, how.edits_in, edits, made)
+      and any made: List<Batch> {
+        are_batches_for(document, how.edits_in, edits, made)
           and is_after(document, made, used.ruler.document)
           and fate == carry(span, made, how.side)
       }
   }
 
-  (edited, changes) = make_edits(document, how.edits_in, edits)
+  (edited, batches) = make_edits(document, how.edits_in, edits)
   reader = Locator(document, how.source)
   writer = Locator(edited, how.target)
   var report = Report {}
@@ -68,7 +69,7 @@ pub fn carry_all(document: Document, how: Carrying, edits: [Excerpt], places: [P
       continue
     }
 
-    add_fate(edit report, place, span, carry(span, changes, how.side), writer)
+    add_fate(edit report, place, span, carry(span, batches, how.side), writer)
   }
 
   report
@@ -79,19 +80,19 @@ fn make_edits(
   take document: Document,
   convention: Convention,
   edits: [Excerpt],
-) -> (Document, List<Change>) {
+) -> (Document, List<Batch>) {
   // Each edit is made once and in order, and nothing else in the text is changed.
   spec original = old document
   claim if succeeds {
-    are_changes_for(original, convention, edits, result.1)
+    are_batches_for(original, convention, edits, result.1)
       and is_after(original, result.1, result.0)
   }
 
   // It fails only at an edit whose place isn't in the text that the earlier ones left.
   claim if fails {
-    any made: List<Change> {
+    any made: List<Batch> {
       made.size < edits.size
-        and are_changes_for(original, convention, edits[..made.size], made)
+        and are_batches_for(original, convention, edits[..made.size], made)
         and any current: Document {
           is_after(original, made, current)
             and names_nothing(current, convention, edits[made.size].place)
@@ -99,17 +100,18 @@ fn make_edits(
     }
   }
 
-  var changes = List<Change>()
+  var batches = List<Batch>()
   for index, excerpt in edits {
-    invariant are_changes_for(original, convention, edits[..index], changes)
-    invariant is_after(original, changes, document)
+    invariant are_batches_for(original, convention, edits[..index], batches)
+    invariant is_after(original, batches, document)
 
     change = read_change(Locator(document, convention), excerpt)
-    change.apply(edit document.chars)
-    changes.push(change)
+    batch = Batch([change]) catch _ { panic("one edit has nothing to overlap") }
+    batch.apply(edit document.chars)
+    batches.push(batch)
   }
 
-  (document, changes)
+  (document, batches)
 }
 
 fn read_change(locator: Locator, excerpt: Excerpt) -> Change {
@@ -206,18 +208,19 @@ fn list_names(found: [Convention]) -> Text { found.map(named => "{named.name()}\
 
 // The rest is for the claims.
 
-spec fn are_changes_for(
+spec fn are_batches_for(
   original: Document,
   convention: Convention,
   edits: [Excerpt],
-  changes: [Change],
+  batches: [Batch],
 ) -> Bool {
-  changes.size == edits.size
-    and all_apply(changes, original.chars)
-    and every index, change in changes {
+  batches.size == edits.size
+    and all_apply(batches, original.chars)
+    and every index, batch in batches {
       any current: Document {
-        is_after(original, changes[..index], current)
-          and is_change_for(current, convention, edits[index], change)
+        is_after(original, batches[..index], current) and any change: Change {
+          is_change_for(current, convention, edits[index], change) and batch.is_made_of([change])
+        }
       }
     }
 }
@@ -239,6 +242,6 @@ spec fn is_change_for(
     and change.number == excerpt.number
 }
 
-spec fn is_after(original: Document, changes: [Change], edited: Document) -> Bool {
-  edited.chars == after_all(changes, original.chars) and identical(edited.widths, original.widths)
+spec fn is_after(original: Document, batches: [Batch], edited: Document) -> Bool {
+  edited.chars == after_all(batches, original.chars) and identical(edited.widths, original.widths)
 }

@@ -1,8 +1,9 @@
-// Defines where a list of edits takes a place, and which of them harm it. Only claims use this.
+// Defines where batches of edits take a place, and which edits harm it. Only claims use this.
+import ./batches { Batch, growth_of }
 import ./changes { Change, Fate, Side }
 import ./locator { Span }
 
-pub spec data Journey { span: Span, changes: List<Change>, side: Side }
+pub spec data Journey { span: Span, batches: List<Batch>, side: Side }
 
 // A single position has both ends together.
 spec data Ends { start: Int, end: Int }
@@ -10,16 +11,16 @@ spec data Ends { start: Int, end: Int }
 // A place is lost if any edit splits it, or else changed if any disturbs it, and the first such
 // edit gets the blame.
 pub spec fn Journey.ends_in(self, fate: Fate) -> Bool {
-  count = @changes.size
-  if @first_to_split(count) is some(blamed) { return fate is :lost(line) and line == blamed }
+  count = @batches.size
+  if @first_to_split(count) is some(blamed) { return fate is :lost(number) and number == blamed }
   match fate {
     :kept(moved) => @first_to_disturb(count) is none and @is_at(count, moved)
-    :changed(moved, line) => @first_to_disturb(count) == line and @is_at(count, moved)
+    :changed(moved, number) => @first_to_disturb(count) == number and @is_at(count, moved)
     :lost(_) => false
   }
 }
 
-// True if the place is at `span` after `count` edits.
+// True if the place is at `span` after `count` batches.
 pub spec fn Journey.is_at(self, count: Int, span: Span) -> Bool {
   (span.end is none) == (@span.end is none) and ends_of(span) == @ends_after(count)
 }
@@ -27,62 +28,95 @@ pub spec fn Journey.is_at(self, count: Int, span: Span) -> Bool {
 spec fn ends_of(span: Span) -> Ends { Ends { start: span.start, end: span.end else span.start } }
 
 spec fn Journey.ends_after(self, count: Int) -> Ends {
-  change = @changes.get(count - 1) else return ends_of(@span)
-  ends = @ends_after(count - 1)
+  batch = @batches.get(count - 1) else return ends_of(@span)
+  carried(@ends_after(count - 1), batch.changes, @side)
+}
+
+spec fn carried(ends: Ends, changes: [Change], side: Side) -> Ends {
   if ends.start == ends.end {
-    point = shifted(ends.start, change, @side)
+    point = shifted(ends.start, changes, side)
     return Ends { start: point, end: point }
   }
 
-  Ends { start: shifted(ends.start, change, :after), end: shifted(ends.end, change, :before) }
+  Ends { start: shifted(ends.start, changes, :after), end: shifted(ends.end, changes, :before) }
 }
 
-spec fn shifted(boundary: Int, change: Change, side: Side) -> Int {
-  follows = change.start < boundary or (change.end == boundary and side == :after)
-  if follows {
-    change.start + change.inserted.size + (boundary - change.end)
-  } else {
-    boundary
-  }
+spec fn shifted(boundary: Int, changes: [Change], side: Side) -> Int {
+  boundary + growth_of(changes.filter(change => follows(boundary, change, side)))
 }
 
-// The line of the first edit, among `count`, that removes the characters on both sides of an end.
+spec fn follows(boundary: Int, change: Change, side: Side) -> Bool {
+  change.start < boundary or (change.end == boundary and side == :after)
+}
+
+// The number of the first edit, in `count` batches, that removes the characters on both sides of
+// an end.
 pub spec fn Journey.first_to_split(self, count: Int) -> Int? {
-  change = @changes.get(count - 1) else return none
-  if @first_to_split(count - 1) is some(line) { return line }
+  batch = @batches.get(count - 1) else return none
+  if @first_to_split(count - 1) is some(number) { return number }
 
-  ends = @ends_after(count - 1)
-  splits = (removes(change, ends.start - 1) and removes(change, ends.start))
-    or (removes(change, ends.end - 1) and removes(change, ends.end))
-  if splits { change.number } else { none }
+  first_splitting(batch.changes, @ends_after(count - 1))
 }
 
 // The same, for one that edits inside a range, or parts an empty place from its last neighbor.
 pub spec fn Journey.first_to_disturb(self, count: Int) -> Int? {
-  change = @changes.get(count - 1) else return none
-  if @first_to_disturb(count - 1) is some(line) { return line }
+  batch = @batches.get(count - 1) else return none
+  if @first_to_disturb(count - 1) is some(number) { return number }
 
-  disturbs = if ends_of(@span).start == ends_of(@span).end {
-    not @has_neighbor(count, :before) and not @has_neighbor(count, :after)
+  ends = @ends_after(count - 1)
+  if ends_of(@span).start != ends_of(@span).end { return first_inside(batch.changes, ends) }
+
+  // Each neighbor that it still had has to go, and the later of those edits is to blame.
+  previous = if @has_neighbor(count - 1, :before) {
+    try find_parting(batch.changes, ends.start, :before, @side)
   } else {
-    edits_inside(change, @ends_after(count - 1))
+    -1
   }
 
-  if disturbs { change.number } else { none }
+  next = if @has_neighbor(count - 1, :after) {
+    try find_parting(batch.changes, ends.start, :after, @side)
+  } else {
+    -1
+  }
+
+  number_at(batch.changes, max(previous, next))
 }
 
-// True if none of the first `count` edits removes that neighbor, or inserts text on its side.
+// True if no edit in the first `count` batches parts an empty place from that neighbor.
 pub spec fn Journey.has_neighbor(self, count: Int, neighbor: Side) -> Bool {
-  change = @changes.get(count - 1) else return true
-  point = @ends_after(count - 1).start
+  batch = @batches.get(count - 1) else return true
   @has_neighbor(count - 1, neighbor)
-    and not removes(change, if neighbor == :before { point - 1 } else { point })
-    and not (change.start == point == change.end and change.inserted.size > 0 and @side != neighbor)
+    and find_parting(batch.changes, @ends_after(count - 1).start, neighbor, @side) is none
+}
+
+spec fn first_splitting(changes: [Change], ends: Ends) -> Int? {
+  index = changes.find_where(change => splits(change, ends.start) or splits(change, ends.end))
+  number_at(changes, index)
+}
+
+spec fn first_inside(changes: [Change], ends: Ends) -> Int? {
+  number_at(changes, changes.find_where(change => edits_inside(change, ends)))
+}
+
+spec fn find_parting(changes: [Change], point: Int, neighbor: Side, side: Side) -> Int? {
+  changes.find_where(change => parts(change, point, neighbor, side))
+}
+
+spec fn number_at(changes: [Change], index: Int?) -> Int? { (try changes.get(try index)).number }
+
+spec fn splits(change: Change, boundary: Int) -> Bool {
+  removes(change, boundary - 1) and removes(change, boundary)
 }
 
 spec fn edits_inside(change: Change, ends: Ends) -> Bool {
   removed_count = min(change.end, ends.end) - max(change.start, ends.start)
   removed_count > 0 or (change.inserted.size > 0 and ends.start < change.start < ends.end)
+}
+
+// True if it removes that neighbor, or inserts text on its side.
+spec fn parts(change: Change, point: Int, neighbor: Side, side: Side) -> Bool {
+  removes(change, if neighbor == :before { point - 1 } else { point })
+    or (change.start == point == change.end and change.inserted.size > 0 and side != neighbor)
 }
 
 spec fn removes(change: Change, char_index: Int) -> Bool { change.start <= char_index < change.end }

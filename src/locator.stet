@@ -42,6 +42,10 @@ pub fn Span.fits(self, size: Int) -> Bool { 0 <= @start <= (@end else @start) <=
 // True of a single position, and of an empty range.
 pub fn Span.is_empty(self) -> Bool { (@end else @start) == @start }
 
+pub fn Span.moved_by(self, shift: Int) -> Span {
+  Span { start: @start + shift, end: @end.map(end => end + shift) }
+}
+
 pub fn Locator.write(self, span: Span) -> Place {
   require span.fits(@ruler.last_boundary())
   claim if succeeds { @names_span(result, span) }
