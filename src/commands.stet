@@ -1,12 +1,12 @@
 // What each command does, once its inputs have been read.
-import ./batches { Batch }
+import ./batches { Batch, has_overlap }
 import ./candidates { Search, is_tried }
 import ./changes { Change, Fate, Side, after_all, all_apply, carry }
 import ./convention { Convention }
 import ./convert { convert, express, is_answer_for }
 import ./counting { Document }
 import ./detect { explains_all, fitting, unexplained }
-import ./entries { BadEntry }
+import ./edit_lists { EditList }
 import ./excerpts { Excerpt }
 import ./locator { Locator, Span }
 import ./meaning { names_nothing, names_span, reads_as }
@@ -46,20 +46,22 @@ pub fn convert_all(
 
 pub data Carrying { source: Convention, edits_in: Convention, target: Convention, side: Side }
 
-// Fails with BadEntry if an edit can't be made, since no answer would then be right.
-pub fn carry_all(document: Document, how: Carrying, edits: [Excerpt], places: [Place]) -> Report {
+pub data BadEdit { number: Int, reason: Text }
+
+// Fails with BadEdit or Overlap if an edit can't be made, since no answer would then be right.
+pub fn carry_all(document: Document, how: Carrying, edits: EditList, places: [Place]) -> Report {
   // A place is read in the original text, carried through every edit, and written in the final one.
   claim before add_fate(_, place, span, fate, used) {
     reads_as(document, how.source, place, span)
       and used.convention() == how.target
       and any made: List<Batch> {
-        are_batches_for(document, how.edits_in, edits, made)
+        are_batches_for(document, how.edits_in, edits.batches, made)
           and is_after(document, made, used.ruler.document)
           and fate == carry(span, made, how.side)
       }
   }
 
-  (edited, batches) = make_edits(document, how.edits_in, edits)
+  (edited, batches) = make_edits(document, how.edits_in, edits.batches)
   reader = Locator(document, how.source)
   writer = Locator(edited, how.target)
   var report = Report {}
@@ -75,43 +77,51 @@ pub fn carry_all(document: Document, how: Carrying, edits: [Excerpt], places: [P
   report
 }
 
-// Each edit's place is read in the text that the edits before it left.
+// Each edit's place is read in the text that the batches before its own left.
 fn make_edits(
   take document: Document,
   convention: Convention,
-  edits: [Excerpt],
+  edits: [List<Excerpt>],
 ) -> (Document, List<Batch>) {
-  // Each edit is made once and in order, and nothing else in the text is changed.
+  // Each batch is made once and in order, and nothing else in the text is changed.
   spec original = old document
   claim if succeeds {
     are_batches_for(original, convention, edits, result.1)
       and is_after(original, result.1, result.0)
   }
 
-  // It fails only at an edit whose place isn't in the text that the earlier ones left.
+  // It fails only at a batch that can't be made in the text that the earlier ones left.
   claim if fails {
     any made: List<Batch> {
       made.size < edits.size
         and are_batches_for(original, convention, edits[..made.size], made)
         and any current: Document {
-          is_after(original, made, current)
-            and names_nothing(current, convention, edits[made.size].place)
+          is_after(original, made, current) and is_faulty(current, convention, edits[made.size])
         }
     }
   }
 
   var batches = List<Batch>()
-  for index, excerpt in edits {
+  for index, listed in edits {
     invariant are_batches_for(original, convention, edits[..index], batches)
     invariant is_after(original, batches, document)
 
-    change = read_change(Locator(document, convention), excerpt)
-    batch = Batch([change]) catch _ { panic("one edit has nothing to overlap") }
+    batch = read_batch(document, convention, listed)
     batch.apply(edit document.chars)
     batches.push(batch)
   }
 
   (document, batches)
+}
+
+fn read_batch(document: Document, convention: Convention, listed: [Excerpt]) -> Batch {
+  claim if succeeds { is_batch_for(document, convention, listed, result) }
+  claim if fails { is_faulty(document, convention, listed) }
+
+  if listed.is_empty() { return Batch([]) }  // Making a locator walks the whole text.
+
+  locator = Locator(document, convention)
+  Batch(listed.map(excerpt => read_change(locator, excerpt)))
 }
 
 fn read_change(locator: Locator, excerpt: Excerpt) -> Change {
@@ -125,7 +135,7 @@ fn read_change(locator: Locator, excerpt: Excerpt) -> Change {
 
   number = excerpt.number
   span = locator.read(excerpt.place) catch problem {
-    fail BadEntry { line_number: number, reason: explain(locator, problem) }
+    fail BadEdit { number, reason: explain(locator, problem) }
   }
 
   Change { start: span.start, end: span.end else span.start, inserted: excerpt.chars, number }
@@ -211,18 +221,46 @@ fn list_names(found: [Convention]) -> Text { found.map(named => "{named.name()}\
 spec fn are_batches_for(
   original: Document,
   convention: Convention,
-  edits: [Excerpt],
+  edits: [List<Excerpt>],
   batches: [Batch],
 ) -> Bool {
   batches.size == edits.size
     and all_apply(batches, original.chars)
     and every index, batch in batches {
       any current: Document {
-        is_after(original, batches[..index], current) and any change: Change {
-          is_change_for(current, convention, edits[index], change) and batch.is_made_of([change])
-        }
+        is_after(original, batches[..index], current)
+          and is_batch_for(current, convention, edits[index], batch)
       }
     }
+}
+
+spec fn is_batch_for(
+  document: Document,
+  convention: Convention,
+  listed: [Excerpt],
+  batch: Batch,
+) -> Bool {
+  any changes: List<Change> {
+    are_changes_for(document, convention, listed, changes) and batch.is_made_of(changes)
+  }
+}
+
+spec fn is_faulty(document: Document, convention: Convention, listed: [Excerpt]) -> Bool {
+  any excerpt in listed { names_nothing(document, convention, excerpt.place) }
+    or any changes: List<Change> {
+      are_changes_for(document, convention, listed, changes) and has_overlap(changes)
+    }
+}
+
+spec fn are_changes_for(
+  document: Document,
+  convention: Convention,
+  listed: [Excerpt],
+  changes: [Change],
+) -> Bool {
+  changes.size == listed.size and every index, change in changes {
+    is_change_for(document, convention, listed[index], change)
+  }
 }
 
 spec fn is_change_for(

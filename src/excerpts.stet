@@ -8,7 +8,7 @@ pub data Excerpt { number: Int, place: Place, chars: List<Char> }
 
 pub fn parse(source: Str) -> List<Excerpt> { entries.read(source).map(entry => parse_entry(entry)) }
 
-fn parse_entry(entry: Entry) -> Excerpt {
+pub fn parse_entry(entry: Entry) -> Excerpt {
   place_text = entry.text.words().first() else panic("an entry isn't blank")
   place = Place.parse(place_text) else fail entry.error("expected {place_forms}")
   text = parse_text(entry, entry.text[place_text.size..].trim_start())

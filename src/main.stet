@@ -2,11 +2,13 @@
 import cli
 import io
 import system
+import ./batches { Overlap }
 import ./candidates { Search, common_tabs }
 import ./changes { Side }
-import ./commands { Carrying }
+import ./commands { BadEdit, Carrying }
 import ./convention { Convention, parse_tabs }
 import ./counting { Document }
+import ./edit_lists { EditList }
 import ./entries { BadEntry }
 import ./excerpts { Excerpt }
 import ./places { Place, place_forms }
@@ -42,6 +44,7 @@ data CarryOptions {
   source: Text,         // how the places are counted
   edits_in: Text?,      // how the edits are counted, if not as --from says
   target: Text?,        // how to count the answers, if not as --from says
+  batches: Bool,        // make the edits all at once, in batches that lines of --- part
   side: Side = :after,  // where a position goes when text is inserted exactly at it
   widths: cli.File?,    // the table of character widths, which columns need
 }
@@ -110,9 +113,17 @@ fn run_carry(file: cli.File, edits: cli.File, places: [Text], options: CarryOpti
   }
 
   document = read_document(file, options.widths)
-  edit_list = read_excerpts(edits)
+  edit_list = read_edits(edits, options.batches)
   wanted = read_places(places)
-  commands.carry_all(document, how, edit_list, wanted) catch e { fail bad_line(edits.text(), e) }
+  commands.carry_all(document, how, edit_list, wanted) catch e {
+    message = match e {
+      BadEdit(bad) => "{edits.text()}, line {bad.number}: {bad.reason}"
+      Overlap(pair) =>
+        "{edits.text()}: the edit on line {pair.first} and the edit on line {pair.second} overlap"
+    }
+
+    fail BadInput { message }
+  }
 }
 
 fn run_detect(file: cli.File, sample_file: cli.File, options: DetectOptions) -> Report {
@@ -121,7 +132,7 @@ fn run_detect(file: cli.File, sample_file: cli.File, options: DetectOptions) -> 
   }
 
   document = read_document(file, options.widths)
-  samples = read_excerpts(sample_file)
+  samples = read_samples(sample_file)
   if samples.is_empty() {
     fail BadInput { message: "{sample_file.text()} has no samples" }
   }
@@ -154,7 +165,12 @@ fn read_widths(file: cli.File?) -> Widths {
   Widths.parse(source) catch e { fail bad_line(named.text(), e) }
 }
 
-fn read_excerpts(file: cli.File) -> List<Excerpt> {
+fn read_edits(file: cli.File, has_batches: Bool) -> EditList {
+  source = io.read_text(file.path())
+  EditList.parse(source, has_batches) catch e { fail bad_line(file.text(), e) }
+}
+
+fn read_samples(file: cli.File) -> List<Excerpt> {
   source = io.read_text(file.path())
   excerpts.parse(source) catch e { fail bad_line(file.text(), e) }
 }

@@ -212,6 +212,73 @@ test "an edit that splits a character stops the run" with scenarios {
   })
 }
 
+fn carry(text: Str, edits: Str, options: Str, input: Str = "") -> CommandResult {
+  write_file("text", text)
+  write_file("edits", edits)
+  run_command("carry text edits {options}", input: input)
+}
+
+test "carry reads all of a batch's edits in the text before it" with scenarios {
+  with_tool(() => {
+    options = "--batches --from line:utf16 0:3-0:4 0:9-0:12 0:7"
+    expect carry("foo(foo, bar)\n", "0:0-0:3 value\n0:4-0:7 value\n", options)
+      == answered("0:3-0:4\t0:5-0:6\n0:9-0:12\t0:13-0:16\n0:7\t0:11\n")
+  })
+}
+
+test "carry orders a batch's new texts, and blames its edits in that order" with scenarios {
+  with_tool(() => {
+    options = "--batches --from char --to line:char --side before 3-4 1-2 2-3 2"
+    expect carry("abcd\n", "2-3 XYZ\n2 \"\\n\"\n2-2 QQ\n1-2 B\n", options) == troubled("""
+      3-4\t1:5-1:6
+      1-2\t0:1-0:2\tchanged: the edit on line 4 altered its text
+      2-3\t1:2-1:5\tchanged: the edit on line 1 altered its text
+      2\t0:2\tchanged: the edit on line 2 and an earlier one altered both of its sides
+
+      """)
+  })
+}
+
+test "carry keeps the edges of a batch's deleted text apart" with scenarios {
+  with_tool(() => {
+    expect carry("abcdef", "3 XXXX\n1-3 \"\"\n", "--batches --from char 1 3 3-5 0-4 2")
+      == troubled("""
+        1\t1
+        3\t5
+        3-5\t5-7
+        0-4\t0-6\tchanged: the edit on line 2 altered its text
+        2\t-\tlost: the edit on line 2 replaced the text around it
+
+        """)
+  })
+}
+
+test "carry reads each batch in the text that the ones before it left" with scenarios {
+  with_tool(() => {
+    edits = "0:0-0:4 \"  \"\n0:8-0:10 y\n---\n---\n# then a rename\n0:2-0:3 total\n0:7 \" + 1\"\n"
+    options = "--batches --from line:column,tabs=4 --widths widths 0:6-0:7 0:10-0:11 0:4-0:5 0:9"
+    expect carry("\tx = 語;\n", edits, options) == troubled("""
+      0:6-0:7\t0:8-0:9
+      0:10-0:11\t0:15-0:16
+      0:4-0:5\t0:2-0:7\tchanged: the edit on line 6 altered its text
+      0:9\t-\t0:9 is inside U+8A9E, between 0:8 and 0:10
+
+      """)
+  })
+}
+
+test "an overlap or an invalid place in any batch stops the run" with scenarios {
+  with_tool(() => {
+    options = "--batches --from line:utf16 0:0"
+    expect carry("abcdef\n", "0:1-0:4 X\n0:4-0:5 Y\n0:2 Z\n", options)
+      == refused("edits: the edit on line 1 and the edit on line 3 overlap")
+    expect carry("ab\n", "0:0 X\n---\n0:1-0:3 Y\n0:0-0:2 Z\n", options)
+      == refused("edits: the edit on line 4 and the edit on line 3 overlap")
+    expect carry("ab\n", "0:0 X\n0:3 Y\n", options)
+      == refused("edits, line 2: 0:3 is past the end of its line, at 0:2")
+  })
+}
+
 fn detect(file: Str, samples: Str, options: Str = "--widths widths") -> CommandResult {
   write_file("samples", samples)
   run_command("detect {file} samples {options}")
