@@ -69,49 +69,78 @@ type Few = Int where 0 <= it <= 2
 type FewPieces = List<Piece> where it.size <= 2
 data DrawnEdit { at: u8, removed: Few, inserted: FewPieces }
 type DrawnEdits = List<DrawnEdit> where it.size <= 5
+type DrawnBatches = List<DrawnEdits> where it.size <= 3
 
-// A list of edits as the user writes it, with what it means and the text that it leaves.
-data Script { text: Text, list: Text = "", changes: List<Change> = [] }
+// Batches of edits as the user gives them, with what they mean and the text that they leave.
+data Script { text: Text, written: List<List<Excerpt>> = [], meant: List<List<Change>> = [] }
 
-fn Script.add(edit self, drawn: DrawnEdit, convention: Convention) {
-  chars = @text.char_list()
-  model = Model(@text, convention)
-  at = Int(drawn.at) % (chars.size + 1)
-  wanted = Span {
-    start: at,
-    end: if drawn.removed == 0 { none } else { min(at + drawn.removed, chars.size) },
+// Leaves out an edit that would overlap an earlier one.
+fn Script.add_batch(edit self, drawn: [DrawnEdit], convention: Convention, has_separators: Bool) {
+  earlier = @meant.sum(batch => batch.size) + (if has_separators { @meant.size } else { 0 })
+  var written = List<Excerpt>(), meant = List<Change>()
+  for each_edit in drawn {
+    (excerpt, change) =
+      edit_of(each_edit, @text, convention, earlier + meant.size + 1) else continue
+    if meant.any(other => overlap(change, other)) { continue }
+    written.push(excerpt)
+    meant.push(change)
   }
 
-  place = model.write(wanted) else return
+  var chars = @text.char_list()
+  for change in pins.in_text_order(meant, chars.size).reversed() {
+    chars = chars[..change.start] + change.inserted + chars[change.end..]
+  }
+
+  @text = joined(chars)
+  @written.push(written)
+  @meant.push(meant)
+}
+
+fn edit_of(drawn: DrawnEdit, text: Str, convention: Convention, number: Int) -> (Excerpt, Change)? {
+  size = text.char_count()
+  model = Model(text, convention)
+  at = Int(drawn.at) % (size + 1)
+  wanted = Span {
+    start: at,
+    end: if drawn.removed == 0 { none } else { min(at + drawn.removed, size) },
+  }
+
+  place = try model.write(wanted)
   meant = model.read(place) else panic("the model reads what it writes")
   (start, end) = (meant.start, meant.end else meant.start)
   inserted = text_of(drawn.inserted).char_list()
+  (Excerpt { number, place, chars: inserted }, Change { start, end, inserted, number })
+}
 
-  @list.add(excerpt_line(place, inserted))
-  @changes.push(Change { start, end, inserted, number: @changes.size + 1 })
-  @text = joined(chars[..start] + inserted + chars[end..])
+fn overlap(a: Change, b: Change) -> Bool {
+  for at in a.start..a.end {
+    if b.start <= at < b.end { return true }
+  }
+
+  is_inserted_in(a, b) or is_inserted_in(b, a)
+}
+
+fn is_inserted_in(inner: Change, outer: Change) -> Bool {
+  inner.start == inner.end and outer.start < inner.start < outer.end
+}
+
+fn batch_lines(batch: [Excerpt]) -> Text {
+  batch.map(excerpt => excerpt_line(excerpt.place, excerpt.chars)).join("")
 }
 
 fn excerpt_line(place: Place, chars: [Char]) -> Text { "{place} {json.quote(joined(chars))}\n" }
 fn joined(chars: [Char]) -> Text { chars.map(char => "{char}").join("") }
 
-test "carry agrees with the model on every position and range" (
-  pieces: ShortText,
-  edits: DrawnEdits,
-  drawn: Carrying,
-) with scenarios {
-  text = text_of(pieces)
+// `list` is the script as it's written for these options.
+fn expect_carried(text: Str, script: Script, list: Str, options: Str, drawn: Carrying) {
   (source, edits_in, target) =
     (nameable(drawn.source), nameable(drawn.edits_in), nameable(drawn.target))
-  var script = Script { text }
-  for each_edit in edits { script.add(each_edit, edits_in) }
-
   reader = Model(text, source)
   writer = Model(script.text, target)
   asked = valid_places(reader, text)
   answers = asked.map(place => {
     span = reader.read(place) else panic("the model reads what it writes")
-    match pins.fate_of(text.char_count(), span, script.changes, drawn.side) {
+    match pins.fate_of(text.char_count(), span, script.meant, drawn.side) {
       :kept(moved) => writer.answer(moved)
       :changed(moved, line) => {
         has_text = span.end is some(end) and end > span.start
@@ -128,8 +157,58 @@ test "carry agrees with the model on every position and range" (
   })
 
   conventions = "--from {source.name()} --edits-in {edits_in.name()} --to {target.name()}"
-  command = "carry text list {conventions} --side {drawn.side.name}"
-  expect_answers(run_on(text, script.list, command, asked), asked, answers)
+  command = "carry text list {conventions} --side {drawn.side.name} {options}"
+  expect_answers(run_on(text, list, command, asked), asked, answers)
+}
+
+test "carry agrees with the model on every position and range" (
+  pieces: ShortText,
+  edits: DrawnEdits,
+  drawn: Carrying,
+) with scenarios {
+  text = text_of(pieces)
+  var script = Script { text }
+  for each_edit in edits {
+    script.add_batch([each_edit], nameable(drawn.edits_in), has_separators: false)
+  }
+
+  expect_carried(text, script, script.written.map(batch_lines).join(""), "", drawn)
+}
+
+test "carry agrees with the model through batches" (
+  pieces: ShortText,
+  edits: DrawnBatches,
+  drawn: Carrying,
+) with scenarios {
+  text = text_of(pieces)
+  var script = Script { text }
+  for batch in edits {
+    script.add_batch(batch, nameable(drawn.edits_in), has_separators: true)
+  }
+
+  expect_carried(text, script, script.written.map(batch_lines).join("---\n"), "--batches", drawn)
+}
+
+test "a batch is refused just if it has an overlap, and the edits that are named do overlap" (
+  pieces: ShortText,
+  drawn: DrawnEdits,
+  convention: Convention,
+) with scenarios {
+  text = text_of(pieces)
+  var edits = List<(Excerpt, Change)>()
+  for each_edit in drawn {
+    edits.push(edit_of(each_edit, text, nameable(convention), edits.size + 1) else continue)
+  }
+
+  changes = edits.map(pair => pair.1)
+  refusals = changes.flat_map(a => changes.filter(b => a != b and overlap(a, b)).map(b => {
+    message = "the edit on line {a.number} and the edit on line {b.number} overlap"
+    CommandResult { exit_code: 2, stderr: "textpos: list: {message}\n" }
+  }))
+
+  command = "carry text list --batches --from {nameable(convention).name()}"
+  outcome = run_on(text, batch_lines(edits.map(pair => pair.0)), command)
+  expect if refusals.is_empty() { outcome == CommandResult {} } else { refusals.has(outcome) }
 }
 
 // Spells out the names that NOTES.md says are tried on a text, with no --tabs.
