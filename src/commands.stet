@@ -6,7 +6,7 @@ import ./convention { Convention }
 import ./convert { convert, express, is_answer_for }
 import ./counting { Document }
 import ./detect { explains_all, fitting, unexplained }
-import ./edit_lists { EditList }
+import ./edit_lists { BadEdit, EditList, Form }
 import ./excerpts { Excerpt }
 import ./locator { Locator, Span }
 import ./meaning { names_nothing, names_span, reads_as }
@@ -46,12 +46,10 @@ pub fn convert_all(
 
 pub data Carrying { source: Convention, edits_in: Convention, target: Convention, side: Side }
 
-pub data BadEdit { number: Int, reason: Text }
-
 // Fails with BadEdit or Overlap if an edit can't be made, since no answer would then be right.
 pub fn carry_all(document: Document, how: Carrying, edits: EditList, places: [Place]) -> Report {
   // A place is read in the original text, carried through every edit, and written in the final one.
-  claim before add_fate(_, place, span, fate, used) {
+  claim before add_fate(_, place, span, fate, used, _) {
     reads_as(document, how.source, place, span)
       and used.convention() == how.target
       and any made: List<Batch> {
@@ -71,7 +69,7 @@ pub fn carry_all(document: Document, how: Carrying, edits: EditList, places: [Pl
       continue
     }
 
-    add_fate(edit report, place, span, carry(span, batches, how.side), writer)
+    add_fate(edit report, place, span, carry(span, batches, how.side), writer, edits.form)
   }
 
   report
@@ -141,7 +139,14 @@ fn read_change(locator: Locator, excerpt: Excerpt) -> Change {
   Change { start: span.start, end: span.end else span.start, inserted: excerpt.chars, number }
 }
 
-fn add_fate(edit report: Report, place: Place, span: Span, fate: Fate, writer: Locator) {
+fn add_fate(
+  edit report: Report,
+  place: Place,
+  span: Span,
+  fate: Fate,
+  writer: Locator,
+  form: Form,
+) {
   // Only a place that's kept is answered without a warning.
   claim before Report.add_answer(_, asked, answer, warning) {
     asked == place and match fate {
@@ -160,10 +165,10 @@ fn add_fate(edit report: Report, place: Place, span: Span, fate: Fate, writer: L
         "altered its text"
       }
 
-      add_moved(edit report, place, moved, writer, "changed: the edit on line {number} {effect}")
+      add_moved(edit report, place, moved, writer, "changed: {form.mention(number)} {effect}")
     }
     :lost(number) =>
-      report.add_refusal(place, "lost: the edit on line {number} replaced the text around it")
+      report.add_refusal(place, "lost: {form.mention(number)} replaced the text around it")
   }
 }
 

@@ -1,13 +1,30 @@
 // Reads a list of edits into its batches.
 import ./entries
 import ./excerpts { Excerpt, parse_entry }
+import ./json_edits
 
-pub data EditList { batches: List<List<Excerpt>> }
+// What comes before an edit's number: after its file's name, and in a sentence.
+pub table Form | label: Str | phrase: Str {
+  lines        | "line"     | "the edit on line"
+  json         | "edit"     | "edit"
+}
 
-// Without `has_batches`, each edit is a batch of its own.
+pub fn Form.mention(self, number: Int) -> Text { "{@phrase} {number}" }
+
+pub data EditList { form: Form, batches: List<List<Excerpt>> }
+pub data BadEdit { number: Int, reason: Text }
+
+// In a plain list without `has_batches`, each edit is a batch of its own.
 pub fn EditList.parse(source: Str, has_batches: Bool) -> EditList {
-  if has_batches { return EditList { batches: parse_batches(source) } }
-  EditList { batches: excerpts.parse(source).map(excerpt => [excerpt]) }
+  if source.trim_start().starts_with("[") {
+    return EditList { form: :json, batches: json_edits.parse(source) }
+  }
+
+  if has_batches {
+    return EditList { form: :lines, batches: parse_batches(source) }
+  }
+
+  EditList { form: :lines, batches: excerpts.parse(source).map(excerpt => [excerpt]) }
 }
 
 fn parse_batches(source: Str) -> List<List<Excerpt>> {

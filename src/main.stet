@@ -5,12 +5,13 @@ import system
 import ./batches { Overlap }
 import ./candidates { Search, common_tabs }
 import ./changes { Side }
-import ./commands { BadEdit, Carrying }
+import ./commands { Carrying }
 import ./convention { Convention, parse_tabs }
 import ./counting { Document }
-import ./edit_lists { EditList }
+import ./edit_lists { BadEdit, EditList, Form }
 import ./entries { BadEntry }
 import ./excerpts { Excerpt }
+import ./json_edits { BadJson, protocol_convention }
 import ./places { Place, place_forms }
 import ./report { Report }
 import ./widths { Widths }
@@ -26,6 +27,7 @@ import ./widths { Widths }
 //
 // EDITS has a place and its new text on each line, as in 3:5-3:9 word or 3:5 "a JSON string".
 // SAMPLES has the same form, with a place that a tool reported and the word that it should cover.
+// EDITS may also be a JSON array of the Language Server Protocol's edits, or of arrays of them.
 type Command =
   // convert places to another convention
   | convert(file: cli.File, places: List<Text>, ConvertOptions)
@@ -42,7 +44,7 @@ data ConvertOptions {
 
 data CarryOptions {
   source: Text,         // how the places are counted
-  edits_in: Text?,      // how the edits are counted, if not as --from says
+  edits_in: Text?,      // how the edits are counted, if not as --from says, or line:utf16 for JSON
   target: Text?,        // how to count the answers, if not as --from says
   batches: Bool,        // make the edits all at once, in batches that lines of --- part
   side: Side = :after,  // where a position goes when text is inserted exactly at it
@@ -105,24 +107,20 @@ fn run_convert(file: cli.File, places: [Text], options: ConvertOptions) -> Repor
 }
 
 fn run_carry(file: cli.File, edits: cli.File, places: [Text], options: CarryOptions) -> Report {
-  how = Carrying {
-    source: read_convention("--from", options.source, options.widths),
-    edits_in: read_convention("--edits-in", options.edits_in else options.source, options.widths),
-    target: read_convention("--to", options.target else options.source, options.widths),
-    side: options.side,
-  }
-
+  source = read_convention("--from", options.source, options.widths)
+  edits_in = options.edits_in.map(name => read_convention("--edits-in", name, options.widths))
+  target = read_convention("--to", options.target else options.source, options.widths)
   document = read_document(file, options.widths)
   edit_list = read_edits(edits, options.batches)
   wanted = read_places(places)
-  commands.carry_all(document, how, edit_list, wanted) catch e {
-    message = match e {
-      BadEdit(bad) => "{edits.text()}, line {bad.number}: {bad.reason}"
-      Overlap(pair) =>
-        "{edits.text()}: the edit on line {pair.first} and the edit on line {pair.second} overlap"
-    }
 
-    fail BadInput { message }
+  usual = if edit_list.form == :json { protocol_convention } else { source }
+  how = Carrying { source, edits_in: edits_in else usual, target, side: options.side }
+  commands.carry_all(document, how, edit_list, wanted) catch e {
+    fail match e {
+      BadEdit(bad) => bad_edit(edits.text(), edit_list.form, bad)
+      Overlap(pair) => bad_pair(edits.text(), edit_list.form, pair)
+    }
   }
 }
 
@@ -167,7 +165,13 @@ fn read_widths(file: cli.File?) -> Widths {
 
 fn read_edits(file: cli.File, has_batches: Bool) -> EditList {
   source = io.read_text(file.path())
-  EditList.parse(source, has_batches) catch e { fail bad_line(file.text(), e) }
+  EditList.parse(source, has_batches) catch e {
+    fail match e {
+      BadEntry(bad) => bad_line(file.text(), bad)
+      BadEdit(bad) => bad_edit(file.text(), :json, bad)
+      BadJson(bad) => BadInput { message: "{file.text()}: {bad.reason}" }
+    }
+  }
 }
 
 fn read_samples(file: cli.File) -> List<Excerpt> {
@@ -191,4 +195,14 @@ fn read_places(arguments: [Text]) -> List<Place> {
 
 fn bad_line(file_name: Str, bad: BadEntry) -> BadInput {
   BadInput { message: "{file_name}, line {bad.line_number}: {bad.reason}" }
+}
+
+fn bad_edit(file_name: Str, form: Form, bad: BadEdit) -> BadInput {
+  BadInput { message: "{file_name}, {form.label} {bad.number}: {bad.reason}" }
+}
+
+fn bad_pair(file_name: Str, form: Form, pair: Overlap) -> BadInput {
+  BadInput {
+    message: "{file_name}: {form.mention(pair.first)} and {form.mention(pair.second)} overlap",
+  }
 }

@@ -1,4 +1,5 @@
 // These tests run the real main on a simulated machine.
+import json
 import server/scenarios { CommandResult, run_command, start_command, write_file }
 import ./texts { widths_table }
 
@@ -276,6 +277,62 @@ test "an overlap or an invalid place in any batch stops the run" with scenarios 
       == refused("edits: the edit on line 4 and the edit on line 3 overlap")
     expect carry("ab\n", "0:0 X\n0:3 Y\n", options)
       == refused("edits, line 2: 0:3 is past the end of its line, at 0:2")
+  })
+}
+
+// `range` has the start's line and character, and then the end's.
+fn json_edit(range: [Int; 4], text: Str) -> Text {
+  start = json.object().put("line", range[0]).put("character", range[1])
+  end = json.object().put("line", range[2]).put("character", range[3])
+  both = json.object().object("start", start).object("end", end)
+  json.object().object("range", both).put("newText", text).finish()
+}
+
+test "carry reads a JSON array as one batch in line:utf16, whatever --from says" with scenarios {
+  with_tool(() => {
+    annotated = json_edit([0, 8, 0, 11], "né").replace(`"né"`, `"né", "annotationId": "rename"`)
+    others = "{json_edit([0, 0, 0, 3], "né")},\n {json_edit([0, 0, 0, 0], "use x;\r\n")}"
+    edits = "\n [\n {annotated},\n {others}\n]\n"
+    options = "--from byte --to line:utf16 {each("", "--batches")}"
+    expect carry("a😀 = f(a😀);\r\nend\r\n", edits, options, input: "8-9\n15-17\n19-22\n")
+      == answered("8-9\t1:5-1:6\n15-17\t1:9-1:11\n19-22\t2:0-2:3\n")
+  })
+}
+
+test "carry reads JSON batches as --edits-in says, and counts edits through them" with scenarios {
+  with_tool(() => {
+    first = "[{json_edit([0, 3, 0, 6], "1")}, {json_edit([1, 0, 1, 0], "2 ")}]"
+    last = "[{json_edit([1, 2, 1, 7], "3")}, {json_edit([0, 0, 0, 2], "")}]"
+    options = "--from line@1:char@1 --edits-in line:byte 1:7-1:10 1:3-1:6 2:3"
+    expect carry("é one two\nthree\n", "[{first}, [], {last}]", options) == troubled("""
+      1:7-1:10\t1:4-1:7
+      1:3-1:6\t1:2-1:3\tchanged: edit 1 altered its text
+      2:3\t-\tlost: edit 3 replaced the text around it
+
+      """)
+  })
+}
+
+test "faulty JSON stops the run, and names the edit where there is one" with scenarios {
+  with_tool(() => {
+    (second, message) = each(
+      (json_edit([0, 2, 0, 3], "d"), ", edit 2: 0:2 is inside U+1F600, between 0:1 and 0:3"),
+      (json_edit([0, 4, 0, 5], "d"), ", edit 2: 0:5 is past the end of its line, at 0:4"),
+      (json_edit([0, 4, 0, 3], "d"), ", edit 2: the range ends before it starts"),
+      (json_edit([0, 0, 1, 0], "d"), ": edit 1 and edit 2 overlap"),
+      (`{"newText": ""}`, ", edit 2: expected a whole number, from 0, in range.start.line"),
+      ("[", ": must be JSON, but ends too soon"),
+    )
+
+    expect carry("a😀b\n", "[{json_edit([0, 0, 0, 1], "c")}, {second}]", "--from line:char 0:0")
+      == refused("edits{message}")
+  })
+}
+
+test "a lone CR ends no line in JSON either" with scenarios {
+  with_tool(() => {
+    expect carry("a\rb\nc", "[{json_edit([1, 0, 1, 0], "x")}]", "--from char 2 4")
+      == answered("2\t2\n4\t5\n")
   })
 }
 

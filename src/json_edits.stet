@@ -1,0 +1,70 @@
+// Reads edits in the Language Server Protocol's form: an array of them, or an array of such arrays.
+import json { Node }
+import ./convention { Convention, Numbering }
+import ./counting { Counting }
+import ./edit_lists { BadEdit }
+import ./excerpts { Excerpt }
+import ./places { Place, Position }
+
+pub const protocol_convention = Convention {
+  counting: Counting { unit: :utf16, by_line: true },
+  numbering: Numbering {},
+}
+
+// A fault that belongs to no one edit.
+pub data BadJson { reason: Text }
+
+pub fn parse(source: Str) -> List<List<Excerpt>> {
+  // Repeated names are refused later, when the message can say which edit has them.
+  options = json.Options { allow_duplicates: true, keep_deeper_raw: true }
+  read_batches(json.parse_with(source, options).root()) catch json.Error(e) {
+    fail BadJson { reason: "{e}" }
+  }
+}
+
+fn read_batches(root: Node) -> List<List<Excerpt>> {
+  arrays: List<Node> = if root.item(0).value() is :list(_) { root.items().list() } else { [root] }
+  var batches = List<List<Excerpt>>(), number = 0
+  for index, array in arrays {
+    :list(items) = array.value() else fail BadJson { reason: "batch {index + 1} isn't an array" }
+    batches.push(items.map(item => {
+      number += 1
+      read_edit(item, number)
+    }))
+  }
+
+  batches
+}
+
+fn read_edit(item: Node, number: Int) -> Excerpt {
+  if item.has_duplicate_names() { fail BadEdit { number, reason: "a field is given twice" } }
+
+  place = Place {
+    start: read_position(item, "start", number),
+    end: read_position(item, "end", number),
+  }
+
+  text = item.at("newText").as_text()
+    else fail BadEdit { number, reason: "expected a string in newText" }
+  if json.has_lone_surrogate(item.as_written()) {
+    fail BadEdit { number, reason: "it has half of a surrogate pair" }
+  }
+
+  Excerpt { number, place, chars: text.char_list() }
+}
+
+fn read_position(item: Node, end: Str, number: Int) -> Position {
+  Position {
+    line: read_count(item, end, "line", number),
+    offset: read_count(item, end, "character", number),
+  }
+}
+
+fn read_count(item: Node, end: Str, name: Str, number: Int) -> Int {
+  if item.at("range").at(end).at(name).value() is :number(digits)
+      and digits.parse_digits(10) is some(count) {
+    return count
+  }
+
+  fail BadEdit { number, reason: "expected a whole number, from 0, in range.{end}.{name}" }
+}
