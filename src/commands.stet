@@ -116,8 +116,6 @@ fn read_batch(document: Document, convention: Convention, listed: [Excerpt]) -> 
   claim if succeeds { is_batch_for(document, convention, listed, result) }
   claim if fails { is_faulty(document, convention, listed) }
 
-  if listed.is_empty() { return Batch([]) }  // Making a locator walks the whole text.
-
   locator = Locator(document, convention)
   Batch(listed.map(excerpt => read_change(locator, excerpt)))
 }

@@ -16,15 +16,16 @@ pub data BadEdit { number: Int, reason: Text }
 
 // In a plain list without `has_batches`, each edit is a batch of its own.
 pub fn EditList.parse(source: Str, has_batches: Bool) -> EditList {
-  if source.trim_start().starts_with("[") {
-    return EditList { form: :json, batches: json_edits.parse(source) }
+  form: Form = if source.trim_start().starts_with("[") { :json } else { :lines }
+  var batches: List<List<Excerpt>> = match form {
+    :json => json_edits.parse(source)
+    :lines if has_batches => parse_batches(source)
+    :lines => excerpts.parse(source).map(excerpt => [excerpt])
   }
 
-  if has_batches {
-    return EditList { form: :lines, batches: parse_batches(source) }
-  }
-
-  EditList { form: :lines, batches: excerpts.parse(source).map(excerpt => [excerpt]) }
+  // An empty batch does nothing, but would cost a count of the text and a step for every place.
+  batches.retain(batch => not batch.is_empty())
+  EditList { form, batches }
 }
 
 fn parse_batches(source: Str) -> List<List<Excerpt>> {

@@ -4,8 +4,8 @@ fn numbers(source: Str, has_batches: Bool) -> List<List<Int>> {
   EditList.parse(source, has_batches).batches.map(batch => batch.map(excerpt => excerpt.number))
 }
 
-test "a line of three dashes parts batches, which may be empty" {
-  expect numbers("---\n1 a\n\n2 ---\r\n --- \r\n---\n# note\n3 c", true) == [[], [2, 4], [], [8]]
+test "a line of three dashes parts batches, and empty ones are left out" {
+  expect numbers("---\n1 a\n\n2 ---\r\n --- \r\n---\n# note\n3 c", true) == [[2, 4], [8]]
   expect numbers("1 a\n{each("--", "----", "--- x")}", true) fails BadEntry { line_number: 2, .. }
 }
 
