@@ -1,5 +1,11 @@
 // A batch is a set of edits that all refer to the same text, and are made at once.
+part proofs/batches
+
 import ./changes { Change, Side }
+import ./journey {
+  Ends, carried, ends_of, find_parting, first_inside, first_splitting, follows, number_at, shifted,
+  splits,
+}
 import ./locator { Span }
 
 // The changes are in the order of the text. Insertions of nothing are left out, so that a search
@@ -65,6 +71,11 @@ pub fn Batch.apply(self, edit chars: List<Char>) {
 // Text that's inserted at either end of a range stays outside it. An empty range moves as a
 // position does.
 pub fn Batch.carry_span(self, span: Span, side: Side) -> Span {
+  claim (result.end is none) == (span.end is none)
+  claim if first_splitting(@changes, ends_of(span)) is none {
+    ends_of(result) == carried(ends_of(span), @changes, side)
+  }
+
   end = span.end else return Span { start: @carry_boundary(span.start, side), end: none }
   is_empty = span.start == end
   Span {
@@ -74,11 +85,19 @@ pub fn Batch.carry_span(self, span: Span, side: Side) -> Span {
 }
 
 fn Batch.carry_boundary(self, boundary: Int, side: Side) -> Int {
+  claim if not @changes.any(change => splits(change, boundary)) {
+    result == shifted(boundary, @changes, side)
+  }
+
+  proof shifted_by_first(@changes, boundary, side, @count_before(boundary, side))
   boundary + @shifts[@count_before(boundary, side)]
 }
 
 // The number of the first edit that replaces the text around either end of the span.
 pub fn Batch.first_to_split(self, span: Span) -> Int? {
+  proved require span.start <= (span.end else span.start)
+  claim result == first_splitting(@changes, ends_of(span))
+
   @edit_around(span.start) else @edit_around(span.end else span.start)
 }
 
@@ -89,24 +108,41 @@ fn Batch.edit_around(self, boundary: Int) -> Int? {
 
 // The same, for one that removes or inserts text inside a range.
 pub fn Batch.first_to_alter(self, start: Int, end: Int) -> Int? {
+  claim if start < end and first_splitting(@changes, Ends { start, end }) is none {
+    result == first_inside(@changes, Ends { start, end })
+  }
+
   next = try @changes.get(@count_before(start, :after))
   if next.start < end { next.number } else { none }
 }
 
 // The same, for one that removes the character before the boundary, or puts text between the two.
 pub fn Batch.first_to_part_from_previous(self, boundary: Int, side: Side) -> Int? {
+  claim if not @changes.any(change => splits(change, boundary)) {
+    result == number_at(@changes, find_parting(@changes, boundary, :before, side))
+  }
+
   index = @count_before(boundary - 1, :after)
   if index < @count_before(boundary, side) { @changes[index].number } else { none }
 }
 
 // The same, for the character after the boundary.
 pub fn Batch.first_to_part_from_next(self, boundary: Int, side: Side) -> Int? {
+  claim if not @changes.any(change => splits(change, boundary)) {
+    result == number_at(@changes, find_parting(@changes, boundary, :after, side))
+  }
+
   next = try @changes.get(@count_before(boundary, side))
   if next.start == boundary { next.number } else { none }
 }
 
 // How many of the changes have their new text before the boundary.
 fn Batch.count_before(self, boundary: Int, side: Side) -> Int {
+  claim 0 <= result <= @changes.size
+  claim every index, change in @changes {
+    (index < result) == (follows(boundary, change, side) and not splits(change, boundary))
+  }
+
   @changes.partition_point(change => {
     change.end <= boundary and (change.start < boundary or side == :after)
   })

@@ -1,6 +1,8 @@
 // What edits do to the places in a text.
-import ./batches { Batch }
-import ./journey { Journey }
+import ./batches {
+  Batch, ends_keep_order, passes_by, previous_is_parted_first, stays_beside_its_text,
+}
+import ./journey { Journey, ends_of, first_splitting }
 import ./locator { Span }
 
 // Replaces the characters between two boundaries. `number` is what messages call the edit.
@@ -47,21 +49,17 @@ pub fn carry(span: Span, batches: [Batch], side: Side) -> Fate {
     invariant journey.is_at(index, current) and journey.first_to_split(index) is none
     invariant current.start <= (current.end else current.start)
     invariant first_change == journey.first_to_disturb(index)
-    invariant has_previous == journey.has_neighbor(index, :before)
-    invariant has_next == journey.has_neighbor(index, :after)
-    invariant if span.is_empty() { current.is_empty() }
-    invariant every chars: List<Char> {
-      if span.fits(chars.size) and all_apply(batches[..index], chars) {
-        edited = after_all(batches[..index], chars)
-        is_within(current, edited)
-          and if span.is_empty() {
-            (not has_previous or edited.get(current.start - 1) == chars.get(span.start - 1))
-              and (not has_next or edited.get(current.start) == chars.get(span.start))
-          } else {
-            first_change is not none or has_same_text(chars, span, edited, current)
-          }
-      }
+    invariant if span.is_empty() {
+      current.is_empty()
+        and has_previous == journey.has_neighbor(index, :before)
+        and has_next == journey.has_neighbor(index, :after)
+        and (first_change is none) == (has_previous or has_next)
+    } else {
+      first_change is not none or not current.is_empty()
     }
+
+    proof passes_by(batch, ends_of(current), side)
+    proof previous_is_parted_first(batch, current.start, side)
 
     // Most batches don't touch the place. One after it does nothing, and one before it moves it.
     if batch.start > (current.end else current.start) { continue }
@@ -87,7 +85,12 @@ pub fn carry(span: Span, batches: [Batch], side: Side) -> Fate {
       first_change = batch.first_to_alter(current.start, current.end else current.start)
     }
 
+    proof ends_keep_order(batch, ends_of(current), side)
     current = batch.carry_span(current, side)
+  }
+
+  prove every chars: List<Char> { keeps_text(journey, chars, batches.size) } by {
+    journey_keeps_text(journey, chars, batches.size)
   }
 
   if first_change is some(number) { :changed(current, number) } else { :kept(current) }
@@ -120,6 +123,42 @@ pub spec fn has_same_text(chars: [Char], span: Span, edited: [Char], moved: Span
     and (span.start < end
       or edited.get(moved.start - 1) == chars.get(span.start - 1)
       or edited.get(moved.start) == chars.get(span.start))
+}
+
+// After `count` batches, the place is in the text, with all that no edit is said to have disturbed.
+spec fn keeps_text(journey: Journey, chars: [Char], count: Int) -> Bool {
+  made = journey.batches.first_items(count)
+  if not is_within(journey.span, chars) or not all_apply(made, chars) { return true }
+
+  edited = after_all(made, chars)
+  (first, now) = (ends_of(journey.span), journey.ends_after(count))
+  0 <= now.start <= now.end <= edited.size
+    and if first.start == first.end {
+      now.start == now.end
+        and (not journey.has_neighbor(count, :before)
+          or edited.get(now.start - 1) == chars.get(first.start - 1))
+        and (not journey.has_neighbor(count, :after)
+          or edited.get(now.start) == chars.get(first.start))
+    } else {
+      journey.first_to_disturb(count) is not none
+        or edited[now.start..now.end] == chars[first.start..first.end]
+    }
+}
+
+proof fn journey_keeps_text(journey: Journey, chars: [Char], count: Int) {
+  require 0 <= count <= journey.batches.size and journey.first_to_split(count) is none
+  claim keeps_text(journey, chars, count)
+
+  if count > 0 and is_within(journey.span, chars) and all_apply(journey.batches[..count], chars) {
+    journey_keeps_text(journey, chars, count - 1)
+    earlier = after_all(journey.batches[..count - 1], chars)
+    stays_beside_its_text(
+      journey.batches[count - 1],
+      earlier,
+      journey.ends_after(count - 1),
+      journey.side,
+    )
+  }
 }
 
 // One edit loses a position only if it's inside the replaced text. Otherwise the position still has

@@ -6,7 +6,7 @@ import ./locator { Span }
 pub spec data Journey { span: Span, batches: List<Batch>, side: Side }
 
 // A single position has both ends together.
-spec data Ends { start: Int, end: Int }
+pub spec data Ends { start: Int, end: Int }
 
 // A place is lost if any edit splits it, or else changed if any disturbs it, and the first such
 // edit gets the blame.
@@ -25,14 +25,16 @@ pub spec fn Journey.is_at(self, count: Int, span: Span) -> Bool {
   (span.end is none) == (@span.end is none) and ends_of(span) == @ends_after(count)
 }
 
-spec fn ends_of(span: Span) -> Ends { Ends { start: span.start, end: span.end else span.start } }
+pub spec fn ends_of(span: Span) -> Ends {
+  Ends { start: span.start, end: span.end else span.start }
+}
 
-spec fn Journey.ends_after(self, count: Int) -> Ends {
+pub spec fn Journey.ends_after(self, count: Int) -> Ends {
   batch = @batches.get(count - 1) else return ends_of(@span)
   carried(@ends_after(count - 1), batch.changes, @side)
 }
 
-spec fn carried(ends: Ends, changes: [Change], side: Side) -> Ends {
+pub spec fn carried(ends: Ends, changes: [Change], side: Side) -> Ends {
   if ends.start == ends.end {
     point = shifted(ends.start, changes, side)
     return Ends { start: point, end: point }
@@ -41,11 +43,11 @@ spec fn carried(ends: Ends, changes: [Change], side: Side) -> Ends {
   Ends { start: shifted(ends.start, changes, :after), end: shifted(ends.end, changes, :before) }
 }
 
-spec fn shifted(boundary: Int, changes: [Change], side: Side) -> Int {
+pub spec fn shifted(boundary: Int, changes: [Change], side: Side) -> Int {
   boundary + growth_of(changes.filter(change => follows(boundary, change, side)))
 }
 
-spec fn follows(boundary: Int, change: Change, side: Side) -> Bool {
+pub spec fn follows(boundary: Int, change: Change, side: Side) -> Bool {
   change.start < boundary or (change.end == boundary and side == :after)
 }
 
@@ -89,32 +91,34 @@ pub spec fn Journey.has_neighbor(self, count: Int, neighbor: Side) -> Bool {
     and find_parting(batch.changes, @ends_after(count - 1).start, neighbor, @side) is none
 }
 
-spec fn first_splitting(changes: [Change], ends: Ends) -> Int? {
+pub spec fn first_splitting(changes: [Change], ends: Ends) -> Int? {
   index = changes.find_where(change => splits(change, ends.start) or splits(change, ends.end))
   number_at(changes, index)
 }
 
-spec fn first_inside(changes: [Change], ends: Ends) -> Int? {
+pub spec fn first_inside(changes: [Change], ends: Ends) -> Int? {
   number_at(changes, changes.find_where(change => edits_inside(change, ends)))
 }
 
-spec fn find_parting(changes: [Change], point: Int, neighbor: Side, side: Side) -> Int? {
+pub spec fn find_parting(changes: [Change], point: Int, neighbor: Side, side: Side) -> Int? {
   changes.find_where(change => parts(change, point, neighbor, side))
 }
 
-spec fn number_at(changes: [Change], index: Int?) -> Int? { (try changes.get(try index)).number }
+pub spec fn number_at(changes: [Change], index: Int?) -> Int? {
+  (try changes.get(try index)).number
+}
 
-spec fn splits(change: Change, boundary: Int) -> Bool {
+pub spec fn splits(change: Change, boundary: Int) -> Bool {
   removes(change, boundary - 1) and removes(change, boundary)
 }
 
-spec fn edits_inside(change: Change, ends: Ends) -> Bool {
+pub spec fn edits_inside(change: Change, ends: Ends) -> Bool {
   removed_count = min(change.end, ends.end) - max(change.start, ends.start)
   removed_count > 0 or (change.inserted.size > 0 and ends.start < change.start < ends.end)
 }
 
 // True if it removes that neighbor, or inserts text on its side.
-spec fn parts(change: Change, point: Int, neighbor: Side, side: Side) -> Bool {
+pub spec fn parts(change: Change, point: Int, neighbor: Side, side: Side) -> Bool {
   removes(change, if neighbor == :before { point - 1 } else { point })
     or (change.start == point == change.end and change.inserted.size > 0 and side != neighbor)
 }
