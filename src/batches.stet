@@ -165,7 +165,7 @@ pub spec fn has_overlap(changes: [Change]) -> Bool {
 }
 
 // They replace a character in common, or one is an insertion strictly inside the other.
-spec fn overlap(a: Change, b: Change) -> Bool {
+pub spec fn overlap(a: Change, b: Change) -> Bool {
   max(a.start, b.start) < min(a.end, b.end)
     or (a.start == a.end and b.start < a.start < b.end)
     or (b.start == b.end and a.start < b.start < a.end)

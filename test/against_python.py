@@ -89,7 +89,11 @@ def check_carry(text):
         origins[start:end] = [None] * len(new)
 
     save("edits", edits)
-    rows = run(f"carry text edits --from {source} --edits-in {edits_in} --to {target}",
+    check_followed(text, edited, origins, source, target, f"--edits-in {edits_in}")
+
+
+def check_followed(text, edited, origins, source, target, options=""):
+    rows = run(f"carry text edits --from {source} --to {target} {options}",
                [span(text, source, index, index + 1) for index in range(len(text))])
     assert len(rows) == len(text)
     for index, row in enumerate(rows):
@@ -98,6 +102,35 @@ def check_carry(text):
             assert row[1:] == [span(edited, target, at, at + 1)], row
         else:
             assert row[2].startswith(("lost:", "changed:")), row
+
+
+# The same through batches, whose edits are listed in any order that keeps insertions at one place.
+def check_batches(text):
+    edited, origins, batches = text, list(range(len(text))), []
+    for _ in range(3):
+        edits, end = [], 0
+        while (start := end + random.choice([0, 0, 1, 9])) <= len(edited):
+            end = min(start + random.randint(0, 2), len(edited))
+            new = "".join(random.choices(PIECES + ["\n", "\r\n"], k=random.randint(0, 2)))
+            edits.append((start, end, new))
+
+        ranks = {edit[:2]: random.random() for edit in edits}
+        batches.append([json_edit(edited, *edit) for edit in sorted(edits, key=lambda edit: ranks[edit[:2]])])
+        for start, end, new in reversed(edits):
+            edited = edited[:start] + new + edited[end:]
+            origins[start:end] = [None] * len(new)
+
+    save("edits", json.dumps(batches))
+    source, target = random.choices(EXACT, k=2)
+    check_followed(text, edited, origins, source, target)
+
+
+def json_edit(text, start, end, new):
+    def at(index):
+        lines = text[:index].split("\n")
+        return {"line": len(lines) - 1, "character": SIZES["utf16"](lines[-1])}
+
+    return {"range": {"start": at(start), "end": at(end)}, "newText": new}
 
 
 def check_detect(text):
@@ -116,4 +149,5 @@ for ending in ["\n", "\r\n"] * 3:
     check_convert(text)
     check_inside(text)
     check_carry(text)
+    check_batches(text)
     check_detect(text)
