@@ -1,6 +1,6 @@
 // What edits do to the places in a text.
 import ./batches {
-  Batch, ends_keep_order, passes_by, previous_is_parted_first, stays_beside_its_text,
+  Batch, ends_keep_order, overlap, passes_by, previous_is_parted_first, stays_beside_its_text,
 }
 import ./journey { Journey, ends_of, first_splitting }
 import ./locator { Span }
@@ -20,10 +20,20 @@ pub type Fate =
 // In the order of the text, an insertion comes after a range that ends there, and before one that
 // starts there.
 pub fn Change.comes_before(self, other: Change) -> Bool {
+  spec are_at_one_place = @start == @end == other.start == other.end
+  claim overlap(self, other) or result == (@end <= other.start and not are_at_one_place)
+
   @start < other.start or (@start == other.start and @end < other.end)
 }
 
-pub fn Change.has_effect(self) -> Bool { @start < @end or not @inserted.is_empty() }
+pub fn Change.has_effect(self) -> Bool {
+  // An edit that's said to have none would leave any text as it was.
+  claim every chars: List<Char> {
+    result or @end > chars.size or chars[..@start] + @inserted + chars[@end..] == chars
+  }
+
+  @start < @end or not @inserted.is_empty()
+}
 
 pub fn carry(span: Span, batches: [Batch], side: Side) -> Fate {
   require span.start <= (span.end else span.start)
