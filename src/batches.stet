@@ -36,11 +36,14 @@ pub fn Batch.new(listed: [Change]) -> Batch {
   var ordered = copy listed
   ordered.sort_with((a, b) => a.comes_before(b))
   for index in 1..ordered.size {
+    invariant are_apart(ordered.first_items(index))
+
     if ordered[index - 1].end > ordered[index].start {
       fail Overlap { first: ordered[index - 1].number, second: ordered[index].number }
     }
   }
 
+  proof effective_stay_apart(ordered)
   effective = ordered.filter(change => change.has_effect())
   var shifts: List<Int> = [0]
   for index, change in effective {

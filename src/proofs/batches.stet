@@ -1,6 +1,11 @@
 // Lemmas on what one batch does to a place.
 part of batches
 
+proof fn effective_stay_apart(changes: [Change]) {
+  require are_apart(changes)
+  claim are_apart(changes.filter(change => change.has_effect()))
+}
+
 proof fn shifted_by_first(changes: [Change], boundary: Int, side: Side, count: Int) {
   require 0 <= count <= changes.size
   claim if every index, change in changes { (index < count) == follows(boundary, change, side) } {
