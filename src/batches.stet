@@ -36,6 +36,7 @@ pub fn Batch.new(listed: [Change]) -> Batch {
   var ordered = copy listed
   ordered.sort_with((a, b) => a.comes_before(b))
   for index in 1..ordered.size {
+    // In this order, an edit that's clear of the previous one is clear of all the earlier ones.
     invariant are_apart(ordered.first_items(index))
 
     if ordered[index - 1].end > ordered[index].start {

@@ -76,7 +76,6 @@ proof fn batches_have_same_edits(a: Batch, b: Batch) {
   } by {
     has_effective_edits(a, one)
     has_effective_edits(b, other)
-    permutation_filter(unnumbered(one), unnumbered(other), change => change.has_effect())
   }
 }
 
@@ -89,7 +88,6 @@ proof fn has_effective_edits(batch: Batch, listed: [Change]) {
 
   effective = listed.filter(change => change.has_effect())
   prove is_permutation(batch.changes, effective)
-  permutation_map(batch.changes, effective, change => Change { ..change, number: 0 })
   numbers_have_no_effect(listed)
 }
 
@@ -110,8 +108,6 @@ proof fn edits_agree(a: [Change], b: [Change], ends: Ends, side: Side) {
 
   permutation_has_same_items(unnumbered(a), unnumbered(b))
   shifts_agree(a, b, ends.start, side)
-  shifts_agree(a, b, ends.start, :after)
-  shifts_agree(a, b, ends.end, :before)
 }
 
 proof fn shifts_agree(a: [Change], b: [Change], boundary: Int, side: Side) {
@@ -120,7 +116,6 @@ proof fn shifts_agree(a: [Change], b: [Change], boundary: Int, side: Side) {
 
   numbers_shift_nothing(a, boundary, side)
   numbers_shift_nothing(b, boundary, side)
-  permutation_filter(unnumbered(a), unnumbered(b), change => follows(boundary, change, side))
 }
 
 proof fn numbers_shift_nothing(changes: [Change], boundary: Int, side: Side) {

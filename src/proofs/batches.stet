@@ -47,7 +47,6 @@ proof fn shifts_keep_order(
     earlier = changes[..changes.size - 1]
     shifts_keep_order(earlier, early, early_side, late, late_side)
     shifted_by_last(changes, early, early_side)
-    shifted_by_last(changes, late, late_side)
   }
 }
 
@@ -93,7 +92,6 @@ proof fn char_keeps_distance(batch: Batch, chars: [Char], at: Int, boundary: Int
       == chars.get(at)
   }
 
-  shifted_by_first(batch.changes, -1, :after, 0)
   shifted_alike(batch.changes, at, :after, boundary, side)
   char_moves(batch.changes, chars, at)
 }
@@ -134,11 +132,8 @@ pub proof fn stays_beside_its_text(batch: Batch, chars: [Char], ends: Ends, side
     char_keeps_distance(batch, chars, ends.start - 1, ends.start, side)
     char_keeps_distance(batch, chars, ends.start, ends.start, side)
   } else {
-    boundary_stays_within(batch, chars, ends.start, :after)
-    boundary_stays_within(batch, chars, ends.end, :before)
     if first_inside(batch.changes, ends) is none {
       shifted_alike(batch.changes, ends.start, :after, ends.end, :before)
-      prove moved.end - moved.start == ends.end - ends.start
       prove every offset in 0..ends.end - ends.start {
         edited[moved.start + offset] == chars[ends.start + offset]
       } by {
