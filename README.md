@@ -26,6 +26,37 @@ A *place* is a position (`17` or `3:5`) or a range (`17-21` or `3:5-3:9`). If yo
 
 An edit is a place and its new text, which is bare or a JSON string (`""` deletes). Each edit refers to the text that the ones before it left. The file isn't changed. `--edits-in` and `--to` give the edits and the answers their own conventions. Text inserted at either end of a range stays outside it. A position goes after text that's inserted exactly at it, unless you pass `--side before`. If several edits between them part a position from the text on both of its sides, it still gets an answer, which is marked `changed`.
 
+### Batches
+
+A formatter or a rename gives edits that all refer to the same text. With `--batches`, a line of just `---` parts one batch from the next. Every edit is read in the text as it was before its batch, and the batch is made all at once.
+
+    $ cat batches.txt
+    0:0 "// title\n"
+    0:1-0:5 tea
+    ---
+    2:0-2:6 last
+    $ textpos carry text.txt batches.txt --batches --from line:utf16 0:9-0:12 1:9-1:13 0:3
+    0:9-0:12	1:8-1:11
+    1:9-1:13	2:7-2:11
+    0:3	-	lost: the edit on line 2 replaced the text around it
+
+The edits of a batch can be listed in any order, except that insertions at one place appear as they're listed. They come after the new text of a range that ends there, and before that of one that starts there. Of several edits at fault, the first in the text is blamed. If two edits replace a character in common, or one is an insertion strictly inside the other, they overlap, and the run stops with exit code 2.
+
+### JSON
+
+A list of edits that starts with `[` is in the Language Server Protocol's form. An array of edits is one batch, with or without `--batches`, and an array of such arrays is several.
+
+    $ cat edits.json
+    [
+      {"range": {"start": {"line": 0, "character": 0}, "end": {"line": 0, "character": 0}}, "newText": "// title\n"},
+      {"range": {"start": {"line": 0, "character": 1}, "end": {"line": 0, "character": 5}}, "newText": "tea"}
+    ]
+    $ textpos carry text.txt edits.json --from byte 12-15 1-6
+    12-15	19-22
+    1-6	10-13	changed: edit 2 altered its text
+
+Its places are `line:utf16` unless you pass `--edits-in`, whatever `--from` says. Other fields are ignored. Messages count the edits from 1, through all the batches. Unlike in the protocol, a CR by itself ends no line.
+
 ## Detect a convention
 
     $ cat samples.txt
@@ -61,7 +92,7 @@ Columns need `--widths FILE`. Each line has a hexadecimal code point or range an
 
 ## What's proved and what's tested
 
-These are proved for every text and convention, against the definitions in src/meaning.stet and src/journey.stet, and at the ends of src/counting.stet and src/candidates.stet.
+These are proved for every text and convention, against the definitions in src/meaning.stet and src/journey.stet, and at the ends of src/counting.stet, src/batches.stet and src/candidates.stet.
 
 **Converting**
 - An answer names the same place as the position or range that was given, so one inside a character is never moved.
@@ -69,8 +100,10 @@ These are proved for every text and convention, against the definitions in src/m
 - An answer is inexact just when it would be read as another place. Every other answer converts back to what was given, even in columns.
 - Byte, sixteen-bit and character positions and ranges always convert back exactly, whatever the line endings. That leaves out `crlf=1` and `bom=0`, which skip a character, and an inclusive end for the empty range at the start of the file.
 
-**Carrying, through any list of edits**
-- Each edit is made once, at its place in the text that the earlier ones left, and is refused only if that place isn't there. Places are read in the original text, and answers are counted in the final one.
+**Carrying, through any batches of edits** (in a plain list, each edit is a batch)
+- Each edit is made once, at its place in the text that the earlier batches left. Places are read in the original text, and answers are counted in the final one.
+- A batch is refused just when one of its places isn't in that text, or two of its edits overlap.
+- However a batch's edits are listed, a place ends up after the same number of characters, and is `changed` or `lost` in the same cases.
 - If an answer isn't marked `changed`, a range covers the same text as before, and a position or an empty range has the same neighbor on at least one side. The start or the end of the file can be that neighbor.
 - A place is lost just when one edit replaces the text around it, or around one of its ends. Otherwise it's changed just when an edit removes or inserts text inside the range, or when edits part a position or an empty range from both of its neighbors. The first edit at fault is the one that's blamed.
 
@@ -79,10 +112,11 @@ These are proved for every text and convention, against the definitions in src/m
 - Every convention is tried, apart from columns without `--widths`, other tab settings than those above, and options that can't show in this file and these samples. If your tool uses such an option, its convention is named without it. That writes this file's positions in the same way, and its ranges too if any sample is a range. The exception is `line:` with `crlf=1` when no sample is at a line ending, where the two can differ just after a CR or an LF.
 
 The proofs start from inputs that have been read, and stop at answers that are still to be worded. So these are only tested:
-- Reading the command line, conventions, places, edits, samples and the table of widths. The proofs take each character's width as given.
+- Reading the command line, conventions, places, edits (JSON and `---` included), samples and the table of widths. The proofs take each character's width as given.
+- That reordering a batch leaves the same final text, and so the same answers in lines and other units.
 - That each place gets one line, in order, and that the commands refuse no more places than the rules above do.
 - All that's printed, including the names of conventions, the reason for a refusal and `detect`'s advice, and the exit codes.
 
 The tests run all three commands against slow models, on drawn texts in every kind of convention, and against Python's encoders and worked examples. One follows `detect`'s advice until a single convention is left. The proofs are about runs that finish. Arithmetic and indexes that aren't proved safe are checked as it runs.
 
-The file is held in memory, at about five bytes for each of its own. On 100 MB, converting a million ranges takes a few seconds. Detecting from 100,000 samples takes about 15 seconds, or 50 if nothing fits. Each edit counts the file again, at about 2 ms for each megabyte.
+The file is held in memory, at about five bytes for each of its own. On 100 MB, converting a million ranges takes a few seconds. Detecting from 100,000 samples takes about 15 seconds, or 50 if nothing fits. Carrying 100,000 places through one batch of 100,000 edits on 10 MB takes under a second. Each batch counts the file again, at about 2 ms for each megabyte, and so does each edit of a plain list.
