@@ -24,7 +24,7 @@ A *place* is a position (`17` or `3:5`) or a range (`17-21` or `3:5-3:9`). If yo
     0:1-0:5	1:1-1:4	changed: the edit on line 2 altered its text
     0:3	-	lost: the edit on line 2 replaced the text around it
 
-An edit is a place and its new text, which is bare or a JSON string (`""` deletes). Each edit refers to the text that the ones before it left. The file isn't changed. `--edits-in` and `--to` give the edits and the answers their own conventions. Text inserted at either end of a range stays outside it. A position goes after text that's inserted exactly at it, unless you pass `--side before`. If several edits between them part a position from the text on both of its sides, it still gets an answer, which is marked `changed`.
+An edit is a place and its new text, which is bare or a JSON string (`""` deletes). In a plain list like this, each edit refers to the text that the ones before it left. The file isn't changed. `--edits-in` and `--to` give the edits and the answers their own conventions. Text inserted at either end of a range stays outside it. A position goes after text that's inserted exactly at it, unless you pass `--side before`. If several edits between them part a position from the text on both of its sides, it still gets an answer, which is marked `changed`.
 
 ### Batches
 
@@ -40,7 +40,7 @@ A formatter or a rename gives edits that all refer to the same text. With `--bat
     1:9-1:13	2:7-2:11
     0:3	-	lost: the edit on line 2 replaced the text around it
 
-The edits of a batch can be listed in any order, except that insertions at one place appear as they're listed. They come after the new text of a range that ends there, and before that of one that starts there. Of several edits at fault, the first in the text is blamed. If two edits replace a character in common, or one is an insertion strictly inside the other, they overlap, and the run stops with exit code 2.
+The edits of a batch can be listed in any order, except that insertions at one place appear as they're listed. They come after the new text of a range that ends there, and before that of one that starts there. For blame, a batch's edits count in the order of the text. If two edits replace a character in common, or one is an insertion strictly inside the other, they overlap, and the run stops with exit code 2.
 
 ### JSON
 
