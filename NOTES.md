@@ -1,7 +1,7 @@
 # Notes
 
 ## Open questions about the spec
-- **Does half of a surrogate pair matter in a JSON field that's ignored?** We take it to stop the run anywhere in an edit, and a name that's repeated in one object too.
+- **What should `convert --from-samples` do when several conventions fit?** Choosing one would break rule 5. So we name them all, answer each place that they agree on, and give the others `-` and `ambiguous`, with exit code 1. We don't refuse the run, since in some files, such as one in ASCII, no sample can tell them apart.
 
 ## Rules that must always hold
 1. A position inside a character, or outside its line or the file, is reported. It's never moved to a nearby place.
@@ -12,6 +12,8 @@
 6. The order in which a batch's edits are listed never changes where a place goes or whether I'm warned, except among insertions at one place.
 7. A place that's carried through batches stays beside the same text, or I'm told that it didn't.
 8. A batch is refused if its edits overlap or one has an invalid place. No edit is ever dropped, trimmed or moved to make it fit.
+9. Converting from samples gives the answers that I'd get by running `detect` and then `convert` myself, whichever of its names I chose.
+10. Every place gets one line, in the order that I gave them, unless the whole run is refused.
 
 ## Other rules that a user would notice
 - A character is a code point. So the places between a letter and its combining accent, and between CR and LF, are character boundaries.
@@ -29,6 +31,7 @@
 - A batch's invalid places are reported before its overlaps. Of several overlaps, the first in the text is named.
 - Whitespace around `---` is ignored, as on any line of a list.
 - In JSON, `line` and `character` are whole numbers with no fraction or exponent, so `1.0` is refused. So is an array that mixes edits with batches. A syntax error is named by its byte, and not by an edit.
+- Half of a surrogate pair or a repeated name, anywhere in a JSON edit, stops the run, even in a field that's ignored.
 - JSON places have lines, so an `--edits-in` for them needs `line:`. One that's past the end of its line is refused, though the protocol would move it back.
 - The text of an edit or a sample is taken as written, and its line endings aren't changed to match the file's. Bare text loses the whitespace around it.
 - A position at either edge of replaced text stays at that edge. An empty range moves as a position does. The start and the end of the file count as its neighbors.
@@ -36,4 +39,6 @@
 - `changed` and `lost` go by what the edits touched, and not by comparing texts. So they're reported even if the same text was put back, or an insertion was undone.
 - `detect` refuses an empty list of samples, and never names a near miss.
 - `detect` tries tab settings and `bom=0` only if the file has a tab or a byte order mark. With no tab, columns are named with `tabs=8`, whatever `--tabs` says. It tries `crlf=1` only if the file has a CR LF, and never for columns. With `line:`, a sample also has to be empty, start with LF, or end with CR or LF.
+- With `--from-samples`, a place that some conventions answer and others refuse is ambiguous. One that they all refuse gets each different reason, but a wrong form is told just once. An answer that they agree on is inexact if it is for any of them.
+- If no sample is a range, `--from-samples` reads a range as ending just after its text, as the names from `detect` do. Only standard error says that the samples didn't show it.
 - A file that isn't valid UTF-8 is refused.
