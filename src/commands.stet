@@ -195,12 +195,21 @@ pub fn detect_all(document: Document, search: Search, samples: [Excerpt]) -> Rep
   claim any named: List<Convention> {
     result.text == list_names(named)
       and result.has_trouble == named.is_empty()
-      and every convention: Convention {
-        named.has(convention)
-          == (is_tried(document, search, convention)
-            and explains_all(document, convention, samples))
-      }
+      and are_fitting(document, search, samples, named)
   }
+
+  detection = find_conventions(document, search, samples)
+  Report {
+    text: list_names(detection.found),
+    remarks: detection.remarks,
+    has_trouble: detection.found.is_empty(),
+  }
+}
+
+data Detection { found: List<Convention>, remarks: List<Text> }
+
+fn find_conventions(document: Document, search: Search, samples: [Excerpt]) -> Detection {
+  claim are_fitting(document, search, samples, result.found)
 
   tried = candidates.list(document, search)
   found = fitting(document, tried, samples)
@@ -210,16 +219,24 @@ pub fn detect_all(document: Document, search: Search, samples: [Excerpt]) -> Rep
     verdict.when_found(found, tried.size)
   }
 
-  Report {
-    text: list_names(found),
-    remarks: outcome + verdict.caveats(document, search, found),
-    has_trouble: found.is_empty(),
-  }
+  Detection { found, remarks: outcome + verdict.caveats(document, search, found) }
 }
 
 fn list_names(found: [Convention]) -> Text { found.map(named => "{named.name()}\n").join("") }
 
 // The rest is for the claims.
+
+spec fn are_fitting(
+  document: Document,
+  search: Search,
+  samples: [Excerpt],
+  named: [Convention],
+) -> Bool {
+  every convention: Convention {
+    named.has(convention)
+      == (is_tried(document, search, convention) and explains_all(document, convention, samples))
+  }
+}
 
 spec fn are_batches_for(
   original: Document,

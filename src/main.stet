@@ -7,7 +7,7 @@ import ./candidates { Search, common_tabs }
 import ./changes { Side }
 import ./commands { Carrying }
 import ./convention { Convention, parse_tabs }
-import ./counting { Document }
+import ./counting { Document, Tabs }
 import ./edit_lists { BadEdit, EditList, Form }
 import ./entries { BadEntry }
 import ./excerpts { Excerpt }
@@ -125,23 +125,18 @@ fn run_carry(file: cli.File, edits: cli.File, places: [Text], options: CarryOpti
 }
 
 fn run_detect(file: cli.File, sample_file: cli.File, options: DetectOptions) -> Report {
-  tabs = options.tabs.map(setting => parse_tabs(setting)) catch e {
-    fail BadInput { message: "--tabs: {e.reason}" }
-  }
-
+  tabs = read_tabs(options.tabs)
   document = read_document(file, options.widths)
   samples = read_samples(sample_file)
-  if samples.is_empty() {
-    fail BadInput { message: "{sample_file.text()} has no samples" }
-  }
-
-  search = Search(
-    samples,
-    tabs: if tabs.is_empty() { common_tabs } else { tabs },
-    has_widths: options.widths is not none,
-  )
-
+  search = Search(samples, tabs, has_widths: options.widths is not none)
   commands.detect_all(document, search, samples)
+}
+
+fn read_tabs(settings: [Text]) -> List<Tabs> {
+  if settings.is_empty() { return common_tabs }
+  settings.map(setting => parse_tabs(setting)) catch e {
+    fail BadInput { message: "--tabs: {e.reason}" }
+  }
 }
 
 fn read_convention(option: Str, name: Str, widths: cli.File?) -> Convention {
@@ -176,7 +171,9 @@ fn read_edits(file: cli.File, has_batches: Bool) -> EditList {
 
 fn read_samples(file: cli.File) -> List<Excerpt> {
   source = io.read_text(file.path())
-  excerpts.parse(source) catch e { fail bad_line(file.text(), e) }
+  samples = excerpts.parse(source) catch e { fail bad_line(file.text(), e) }
+  if samples.is_empty() { fail BadInput { message: "{file.text()} has no samples" } }
+  samples
 }
 
 fn read_places(arguments: [Text]) -> List<Place> {
