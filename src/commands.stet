@@ -11,6 +11,7 @@ import ./excerpts { Excerpt }
 import ./locator { Locator, Span }
 import ./meaning { names_nothing, names_span, reads_as }
 import ./places { Place }
+import ./readings
 import ./report { Report, explain }
 import ./verdict
 
@@ -39,6 +40,31 @@ pub fn convert_all(
     }
 
     report.add_answer(place, answer)
+  }
+
+  report
+}
+
+// No convention explains every sample, and the remarks say why.
+pub data NoFit { remarks: List<Text> }
+
+pub fn convert_from_samples(
+  document: Document,
+  search: Search,
+  samples: [Excerpt],
+  target: Convention,
+  places: [Place],
+) -> Report {
+  Detection { found, remarks } = find_conventions(document, search, samples)
+  if found.is_empty() { fail NoFit { remarks } }
+
+  var report = Report { remarks: found.map(source => source.name()) + remarks }
+  for index, seen in readings.collect(document, found, target, places) {
+    if seen.agreed() is some(answer) {
+      report.add_answer(places[index], answer)
+    } else {
+      report.add_refusal(places[index], seen.reason())
+    }
   }
 
   report

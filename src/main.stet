@@ -5,7 +5,7 @@ import system
 import ./batches { Overlap }
 import ./candidates { Search, common_tabs }
 import ./changes { Side }
-import ./commands { Carrying }
+import ./commands { Carrying, NoFit }
 import ./convention { Convention, parse_tabs }
 import ./counting { Document, Tabs }
 import ./edit_lists { BadEdit, EditList, Form }
@@ -37,9 +37,11 @@ type Command =
   | detect(file: cli.File, samples: cli.File, DetectOptions)
 
 data ConvertOptions {
-  source: Text,       // how the places are counted
-  target: Text,       // how to count the answers
-  widths: cli.File?,  // the table of character widths, which columns need
+  source: Text?,       // how the places are counted
+  samples: cli.File?,  // in place of --from, work that out from a tool's samples, as detect does
+  tabs: List<Text>,    // a tab setting for --from-samples to try, in place of 2, 4 and 8
+  target: Text,        // how to count the answers
+  widths: cli.File?,   // the table of character widths, which columns need
 }
 
 data CarryOptions {
@@ -59,7 +61,11 @@ data DetectOptions {
 Command is cli.Cli
 
 ConvertOptions is cli.Cli {
-  source as "--from CONVENTION", target as "--to CONVENTION", widths as "--widths FILE"
+  source as "--from CONVENTION",
+  samples as "--from-samples SAMPLES",
+  tabs as "--tabs SETTING",
+  target as "--to CONVENTION",
+  widths as "--widths FILE"
 }
 
 CarryOptions is cli.Cli {
@@ -80,6 +86,10 @@ fn main() -> u8 {
     return match e {
       BadInput(bad) => io.report(2, "textpos: {system.unquoted_line(bad.message)}")
       io.Error(error) => io.report(2, "textpos: {error}")
+      NoFit(why) => {
+        for remark in why.remarks { io.print_error(remark) }
+        2
+      }
     }
   }
 
@@ -100,10 +110,36 @@ fn run(command: Command) -> Report {
 }
 
 fn run_convert(file: cli.File, places: [Text], options: ConvertOptions) -> Report {
-  source = read_convention("--from", options.source, options.widths)
+  match (options.source, options.samples) {
+    (some(name), none) => run_convert_from(file, name, places, options)
+    (none, some(samples)) => run_convert_from_samples(file, samples, places, options)
+    else => fail BadInput { message: "give exactly one of --from and --from-samples" }
+  }
+}
+
+fn run_convert_from(file: cli.File, name: Str, places: [Text], options: ConvertOptions) -> Report {
+  if not options.tabs.is_empty() {
+    fail BadInput { message: "--tabs needs --from-samples. In a convention, write tabs=N" }
+  }
+
+  source = read_convention("--from", name, options.widths)
   target = read_convention("--to", options.target, options.widths)
   document = read_document(file, options.widths)
   commands.convert_all(document, source, target, read_places(places))
+}
+
+fn run_convert_from_samples(
+  file: cli.File,
+  sample_file: cli.File,
+  places: [Text],
+  options: ConvertOptions,
+) -> Report {
+  tabs = read_tabs(options.tabs)
+  target = read_convention("--to", options.target, options.widths)
+  document = read_document(file, options.widths)
+  samples = read_samples(sample_file)
+  search = Search(samples, tabs, has_widths: options.widths is not none)
+  commands.convert_from_samples(document, search, samples, target, read_places(places))
 }
 
 fn run_carry(file: cli.File, edits: cli.File, places: [Text], options: CarryOptions) -> Report {
