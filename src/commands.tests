@@ -247,23 +247,26 @@ fn combinations(parts: [Str]) -> List<Text> {
 data DrawnSample { at: u8, size: Few, is_range: Bool }
 type DrawnSamples = List<DrawnSample> where 1 <= it.size <= 4
 
-test "detect finds a drawn tool, and names just the conventions that the model says fit" (
-  pieces: ShortText,
-  has_bom: Bool,
-  drawn: DrawnSamples,
-) with scenarios {
-  text = (if has_bom { "\u{feff}" } else { "" }) + text_of(pieces)
+fn samples_of(text: Str, tool: Str, drawn: [DrawnSample]) -> List<Excerpt> {
   chars = text.char_list()
-  tool = sim.one_of(names_tried(text, drawn.any(sample => sample.is_range)))
   model = Model(text, Convention.parse(tool))
-  samples = drawn.map(sample => {
+  drawn.map(sample => {
     start = Int(sample.at) % (chars.size + 1)
     end = min(start + sample.size, chars.size)
     range = if sample.is_range { model.write(Span { start, end }) } else { none }
     place = range else model.write(Span { start, end: none }) else panic("a position has a name")
     Excerpt { number: 0, place, chars: chars[start..end] }
   })
+}
 
+test "detect finds a drawn tool, and names just the conventions that the model says fit" (
+  pieces: ShortText,
+  has_bom: Bool,
+  drawn: DrawnSamples,
+) with scenarios {
+  text = (if has_bom { "\u{feff}" } else { "" }) + text_of(pieces)
+  tool = sim.one_of(names_tried(text, drawn.any(sample => sample.is_range)))
+  samples = samples_of(text, tool, drawn)
   has_ranges = samples.any(sample => sample.place.end is not none)
   has_line_endings = samples.map(sample => joined(sample.chars)).any(word => {
     word == "" or word.starts_with("\n") or word.ends_with("\r") or word.ends_with("\n")
@@ -305,4 +308,44 @@ test "detect singles out every tool that it tries, given enough samples" with sc
   } else {
     expect named == "{tool}\n"
   }
+}
+
+test "converting from samples agrees with convert --from each name that detect prints" (
+  pieces: ShortText,
+  has_bom: Bool,
+  drawn: DrawnSamples,
+  target: Convention,
+) with scenarios {
+  text = (if has_bom { "\u{feff}" } else { "" }) + text_of(pieces)
+  tool = sim.one_of(names_tried(text, drawn.any(sample => sample.is_range)))
+  list = batch_lines(samples_of(text, tool, drawn))
+  valid = valid_places(Model(text, Convention.parse(tool)), text)
+  asked = Set.of(valid.flat_map(place => with_near_misses(place))).keys()
+
+  command = "convert text --to {nameable(target).name()}"
+  detected = run_on(text, list, "detect text list")
+  by_hand = detected.stdout.lines().map(name => {
+    run_on(text, "", "{command} --from {name}", asked).stdout.lines().map(line => "{line}")
+  })
+
+  outcome = run_on(text, list, "{command} --from-samples list", asked)
+  lines = outcome.stdout.lines()
+  expect outcome.stderr == detected.stdout + detected.stderr and lines.size == asked.size
+  for index, line in lines { expect line == merged(by_hand.map(output => output[index])) }
+  expect outcome.exit_code == if lines.any(line => line.count("\t") > 1) { 1 } else { 0 }
+}
+
+// Makes one line of those that several conventions give for a place, as NOTES.md describes.
+fn merged(lines: [Text]) -> Text {
+  rows = lines.map(line => line.split('\t').map(field => "{field}"))
+  answers = Set.of(rows.filter(row => row[1] != "-").map(row => row[1])).keys()
+  reasons = Set.of(rows.filter(row => row[1] == "-").map(row => row[2])).keys()
+  wrong_forms = reasons.filter(reason => reason.contains("wrong form"))
+  refusals = reasons.filter(reason => not wrong_forms.has(reason) or reason == wrong_forms[0])
+  if answers.size == 1 and refusals.is_empty() {
+    return lines.first_where(line => line.contains("inexact")) else lines[0]
+  }
+
+  label = if answers.is_empty() { "" } else { "ambiguous: " }
+  "{rows[0][0]}\t-\t{label}{(answers + refusals).join("; or ")}"
 }

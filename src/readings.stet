@@ -11,6 +11,7 @@ pub data Readings {
   answers: List<Place> = [],
   refusals: List<Text> = [],
   is_exact: Bool = true,  // This is false if any of the answers was inexact.
+  has_wrong_form: Bool = false,
 }
 
 // Takes a convention at a time, since each one's ruler needs memory in proportion to the text.
@@ -34,8 +35,12 @@ pub fn collect(
 fn Readings.add(edit self, reader: Locator, writer: Locator, place: Place) {
   answer = convert(reader, writer, place) catch problem {
     // Conventions that fit the same samples take the same form, so that's only said once.
-    is_repeat = problem is :wrong_form(_) and not @refusals.is_empty()
-    if not is_repeat { @refusals.push_unique(explain(reader, problem)) }
+    if problem is :wrong_form(_) {
+      if @has_wrong_form { return }
+      @has_wrong_form = true
+    }
+
+    @refusals.push_unique(explain(reader, problem))
     return
   }
 

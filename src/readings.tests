@@ -36,3 +36,10 @@ test "otherwise each different answer and refusal is told once" {
   found = readings_of("a😀bcd\n", ["line:byte", "line:utf16", "line:char"], "char", place)
   expect found.agreed() is none and found.reason() == reason
 }
+
+test "a wrong form is told even after another refusal" {
+  too_far = "2 is past the end of the file, at 1"
+  wrong_form = "0:2 has the wrong form, since utf16 takes an offset with no line"
+  expect readings_of("😀", ["char", "utf16", "byte"], "char", "2-0:2").reason()
+    == "{too_far}; or {wrong_form}; or 2 is inside U+1F600, between 0 and 4"
+}

@@ -18,3 +18,8 @@ printf '0:16000000-0:16000004 word\n0:8-0:12 café\n' > samples
 "$PROGRAM" detect text samples --widths widths > answers
 # The emoji is two units and two columns, so these can't be told apart here.
 printf 'line:utf16,tabs=8\nline:column,tabs=8\n' | cmp - answers
+
+# These are the starts of every tenth "word", which both of those conventions agree on.
+seq 16 160 16000000 | sed 's/^/0:/' > places
+"$PROGRAM" convert text --from-samples samples --widths widths --to byte < places | cut -f 2 > answers
+seq 12 180 18000000 | cmp - answers
