@@ -11,7 +11,7 @@ import ./excerpts { Excerpt }
 import ./locator { Locator, Span }
 import ./meaning { names_nothing, names_span, reads_as }
 import ./places { Place }
-import ./readings
+import ./readings { converts_to, is_unsettled }
 import ./report { Report, explain }
 import ./verdict
 
@@ -55,6 +55,24 @@ pub fn convert_from_samples(
   target: Convention,
   places: [Place],
 ) -> Report {
+  claim succeeds == any source: Convention { is_fitting(document, search, samples, source) }
+
+  // No answer is a guess: it's right in whichever of the fitting conventions the tool uses.
+  claim before Report.add_answer(_, place, answer, _) {
+    every source: Convention {
+      if is_fitting(document, search, samples, source) {
+        converts_to(document, source, target, place, answer.place, exactly: answer.is_exact)
+      }
+    }
+  }
+
+  // An answer is withheld only if one of those conventions has none, or two of them differ.
+  claim before Report.add_refusal(_, place, _) {
+    any named: List<Convention> {
+      are_fitting(document, search, samples, named) and is_unsettled(document, named, target, place)
+    }
+  }
+
   Detection { found, remarks } = find_conventions(document, search, samples)
   if found.is_empty() { fail NoFit { remarks } }
 
@@ -259,9 +277,17 @@ spec fn are_fitting(
   named: [Convention],
 ) -> Bool {
   every convention: Convention {
-    named.has(convention)
-      == (is_tried(document, search, convention) and explains_all(document, convention, samples))
+    named.has(convention) == is_fitting(document, search, samples, convention)
   }
+}
+
+spec fn is_fitting(
+  document: Document,
+  search: Search,
+  samples: [Excerpt],
+  convention: Convention,
+) -> Bool {
+  is_tried(document, search, convention) and explains_all(document, convention, samples)
 }
 
 spec fn are_batches_for(
