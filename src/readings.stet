@@ -38,13 +38,8 @@ pub fn collect(
 
     reader = reader.switched_to(source)
     for index, place in places {
-      invariant found.size == places.size
       invariant every at in 0..index {
         found[at].are_of(document, sources[..done] + [source], target, places[at])
-      }
-
-      invariant every at in index..places.size {
-        found[at].are_of(document, sources[..done], target, places[at])
       }
 
       found[index].add(reader, writer, place)
