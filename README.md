@@ -69,6 +69,26 @@ Its places are `line:utf16` unless you pass `--edits-in`, whatever `--from` says
 
 A sample is a range that the tool reported and the word that it should cover, or a position and the word that starts there. Every convention that fits is printed, in the form that `--from` takes. Standard error says what's still open and which sample would help, or which samples nothing explains. Tabs are tried as one unit and with stops every 2, 4 and 8. To try other settings, repeat `--tabs`, as in `--tabs 3 --tabs fixed-4`.
 
+### Convert straight from samples
+
+`convert` takes `--from-samples SAMPLES` in place of `--from`. It tries the conventions that `detect` would, with the same `--widths` and `--tabs`. `--tabs` has no effect on `--to`, and is refused without `--from-samples`.
+
+    $ textpos convert text.txt --from-samples samples.txt --to byte --widths widths.txt 0:9-0:12
+    0:9-0:12	12-15
+    line:utf16
+    1 of the 204 conventions that were tried explains every sample.
+
+Only the answers go to standard output. Standard error has each convention that fits, one on each line, and then `detect`'s remarks. If none fits, there are no answers, and the exit code is 2.
+
+If several fit, a place is answered only if they all agree on it. Otherwise it gets `-`, and the different things that they make of it.
+
+    $ cat few_samples.txt
+    0:1-0:5 café
+    1:9-1:13 line
+    $ textpos convert text.txt --from-samples few_samples.txt --to byte 0:6 0:9 2>/dev/null
+    0:6	7
+    0:9	-	ambiguous: 12; or 13
+
 ## Conventions
 
 A convention is `UNIT` for offsets from the start of the file, or `line:UNIT`. The units are `byte`, `utf16`, `char` (a code point) and `column`. Counting starts at 0, or at 1 for a part that's followed by `@1`. Options follow commas.
@@ -88,11 +108,11 @@ Columns need `--widths FILE`. Each line has a hexadecimal code point or range an
 
 ## Exit codes
 
-0 means that every place was answered without trouble, or that a convention fits. 1 means that a place had trouble, or that none fits. 2 is for input that can't be used, and 3 for lost output. A closed pipe, as after `| head`, ends it quietly with 141.
+0 means that every place was answered without trouble, or that `detect` found a convention. 1 means that a place had trouble, or that `detect` found none. 2 is for input that can't be used, such as samples for `convert` that nothing fits, and 3 for lost output. A closed pipe, as after `| head`, ends it quietly with 141.
 
 ## What's proved and what's tested
 
-These are proved for every text and convention, against the definitions in src/meaning.stet and src/journey.stet, and at the ends of src/counting.stet, src/batches.stet and src/candidates.stet.
+These are proved for every text and convention, against the definitions in src/meaning.stet and src/journey.stet, and at the ends of src/counting.stet, src/batches.stet, src/candidates.stet and src/readings.stet.
 
 **Converting**
 - An answer names the same place as the position or range that was given, so one inside a character is never moved.
@@ -111,12 +131,18 @@ These are proved for every text and convention, against the definitions in src/m
 - A convention is named just when it's tried and explains every sample.
 - Every convention is tried, apart from columns without `--widths`, other tab settings than those above, and options that can't show in this file and these samples. If your tool uses such an option, its convention is named without it. That writes this file's positions in the same way, and its ranges too if any sample is a range. The exception is `line:` with `crlf=1` when no sample is at a line ending, where the two can differ just after a CR or an LF.
 
+**Converting from samples**
+- The run is refused just when `detect` would name no convention.
+- An answer names the same place as the one that was given, in every convention that `detect` would name. Unless it's marked inexact, it's read back as that place.
+- A place goes unanswered only if one of those conventions can't convert it, or two of them give different answers.
+
 The proofs start from inputs that have been read, and stop at answers that are still to be worded. So these are only tested:
 - Reading the command line, conventions, places, edits (JSON and `---` included), samples and the table of widths. The proofs take each character's width as given.
 - That reordering a batch leaves the same final text, and so the same answers in lines and other units.
 - That each place gets one line, in order, and that the commands refuse no more places than the rules above do.
+- That an answer from samples is marked inexact only if it is in one of the conventions.
 - All that's printed, including the names of conventions, the reason for a refusal and `detect`'s advice, and the exit codes.
 
-The tests run all three commands against slow models, on drawn texts in every kind of convention, and against Python's encoders and worked examples. One follows `detect`'s advice until a single convention is left. The proofs are about runs that finish. Arithmetic and indexes that aren't proved safe are checked as it runs.
+The tests run all three commands against slow models, on drawn texts in every kind of convention, and against Python's encoders and worked examples. One follows `detect`'s advice until a single convention is left, and one compares `--from-samples` with running `detect` and then `convert` on each name. The proofs are about runs that finish. Arithmetic and indexes that aren't proved safe are checked as it runs.
 
-The file is held in memory, at about five bytes for each of its own. On 100 MB, converting a million ranges takes a few seconds. Detecting from 100,000 samples takes about 15 seconds, or 50 if nothing fits. Carrying 100,000 places through one batch of 100,000 edits on 10 MB takes under a second. Each batch counts the file again, at about 2 ms for each megabyte, and so does each edit of a plain list.
+The file is held in memory, at about five bytes for each of its own. On 100 MB, converting a million ranges takes a few seconds. Detecting from 100,000 samples takes about 15 seconds, or 50 if nothing fits. Converting from samples takes about as long as detecting, and then converting once for each convention that fits. Carrying 100,000 places through one batch of 100,000 edits on 10 MB takes under a second. Each batch counts the file again, at about 2 ms for each megabyte, and so does each edit of a plain list.
