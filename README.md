@@ -67,7 +67,7 @@ Its places are `line:utf16` unless you pass `--edits-in`, whatever `--from` says
     line:utf16
     1 of the 204 conventions that were tried explains every sample.
 
-A sample is a range that the tool reported and the word that it should cover, or a position and the word that starts there. Every convention that fits is printed, in the form that `--from` takes. Standard error says what's still open and which sample would help, or which samples nothing explains. Tabs are tried as one unit and with stops every 2, 4 and 8. To try other settings, repeat `--tabs`, as in `--tabs 3 --tabs fixed-4`.
+A sample is a range that the tool reported and the word that it should cover, or a position and the word that starts there. Every convention that fits is printed, in the form that `--from` takes. Standard error says what's still open and which sample would help, or which samples nothing explains. Tabs are tried as one unit and with stops every 2, 4 and 8. To try other settings in place of those stops, repeat `--tabs`, as in `--tabs 3 --tabs fixed-4`.
 
 ### Convert straight from samples
 
@@ -118,28 +118,34 @@ These are proved for every text and convention, against the definitions in src/m
 - An answer names the same place as the position or range that was given, so one inside a character is never moved.
 - A place is refused only if it names nothing in the text, or if it's to get an inclusive end and nothing is counted before that end.
 - An answer is inexact just when it would be read as another place. Every other answer converts back to what was given, even in columns.
-- Byte, sixteen-bit and character positions and ranges always convert back exactly, whatever the line endings. That leaves out `crlf=1` and `bom=0`, which skip a character, and an inclusive end for the empty range at the start of the file.
+- Among bytes, sixteen-bit units and characters, a place always converts back exactly, whatever the line endings. That leaves out `crlf=1` and `bom=0`, which skip a character, and an inclusive end for the empty range at the start of the file.
 
 **Carrying, through any batches of edits** (in a plain list, each edit is a batch)
 - Each edit is made once, at its place in the text that the earlier batches left. Places are read in the original text, and answers are counted in the final one.
 - A batch is refused just when one of its places isn't in that text, or two of its edits overlap.
 - However a batch's edits are listed, a place ends up after the same number of characters, and is `changed` or `lost` in the same cases.
-- If an answer isn't marked `changed`, a range covers the same text as before, and a position or an empty range has the same neighbor on at least one side. The start or the end of the file can be that neighbor.
+- If an answer isn't marked `changed` or `inexact`, a range covers the same text as before, and a position or an empty range has the same neighbor on at least one side. The start or the end of the file can be that neighbor.
 - A place is lost just when one edit replaces the text around it, or around one of its ends. Otherwise it's changed just when an edit removes or inserts text inside the range, or when edits part a position or an empty range from both of its neighbors. The first edit at fault is the one that's blamed.
 
 **Detecting**
 - A convention is named just when it's tried and explains every sample.
-- Every convention is tried, apart from columns without `--widths`, other tab settings than those above, and options that can't show in this file and these samples. If your tool uses such an option, its convention is named without it. That writes this file's positions in the same way, and its ranges too if any sample is a range. The exception is `line:` with `crlf=1` when no sample is at a line ending, where the two can differ just after a CR or an LF.
+- If your tool's convention explains every sample, it's named, though without any option that can't show in this file and these samples. That name writes this file's places as your tool does. The exceptions are under *What the search can miss*, below.
 
 **Converting from samples**
 - The run is refused just when `detect` would name no convention.
 - An answer names the same place as the one that was given, in every convention that `detect` would name. Unless it's marked inexact, it's read back as that place.
 - A place goes unanswered only if one of those conventions can't convert it, or two of them give different answers.
 
-The proofs start from inputs that have been read, and stop at answers that are still to be worded. So these are only tested:
-- Reading the command line, conventions, places, edits (JSON and `---` included), samples and the table of widths. The proofs take each character's width as given.
+**What the search can miss.** In these cases, a name from `detect` or an answer from samples can be wrong for your tool, even with exit code 0.
+- Your tool counts columns, and you gave no `--widths`.
+- Its tab setting wasn't tried. Fixed tabs are tried only if `--tabs` lists them, and giving `--tabs` drops the usual stops of 2, 4 and 8.
+- It has inclusive ends, and no sample is a range.
+- It uses `line:` with `crlf=1`, and no sample's text ends with a CR or an LF. That affects only the places just after a CR or an LF.
+
+**Only tested.** The proofs start once the inputs have been read, and stop before the answers are printed. They leave out:
+- Reading the file, the command line, conventions, places, edits (JSON and `---` included), samples and the table of widths, and passing on options such as `--tabs`. The proofs take each character's width as given.
 - That reordering a batch leaves the same final text, and so the same answers in lines and other units.
-- That each place gets one line, in order, and that the commands refuse no more places than the rules above do.
+- That each place gets one line, in order, and that the commands refuse no more places or batches than the rules above do.
 - That an answer from samples is marked inexact only if it is in one of the conventions.
 - All that's printed, including the names of conventions, the reason for a refusal and `detect`'s advice, and the exit codes.
 
