@@ -558,3 +558,24 @@ test "convert takes either --from or --from-samples, and --tabs only with sample
       == refused("--tabs needs --from-samples. In a convention, write tabs=N")
   })
 }
+
+test "convert answers no range, valid or not, unless a sample is a range" with scenarios {
+  with_tool(() => {
+    write_file("text", "one two\nthree four\n")
+    samples = "1:1 one\n2:7 four\n"
+    outcome = convert_by("text", samples, "--to byte 2:7-2:10 2:7 1:5 1:5-1:40 1:5-1:5 4-7")
+    unknown = "-\tambiguous: no sample shows how ranges end"
+    expect outcome.exit_code == 1 and outcome.stdout == """
+      2:7-2:10\t{unknown}
+      2:7\t14
+      1:5\t4
+      1:5-1:40\t{unknown}
+      1:5-1:5\t{unknown}
+      4-7\t{unknown}
+
+      """
+
+    settled = convert_by("text", "{samples}1:5-1:7 two\n", "--to byte 2:7-2:10")
+    expect settled.exit_code == 0 and settled.stdout == "2:7-2:10\t14-18\n"
+  })
+}
