@@ -1,10 +1,13 @@
 // Lists the conventions that are worth trying on a text. An option that can't make a difference
 // there is left out, or it would only repeat each answer.
 import ./convention { Convention, End, Numbering, usual_tabs }
-import ./counting { Counting, Document, Tabs, Unit, byte_order_mark, line_at, offset_at }
+import ./counting {
+  Counting, Document, Tabs, Unit, byte_order_mark, is_preferred, line_at, offset_at,
+}
 import ./excerpts { Excerpt }
-import ./meaning { last_counted, names, names_end }
-import ./places { Position }
+import ./locator { Span }
+import ./meaning { last_counted, names, names_end, reads_as }
+import ./places { Place, Position }
 
 pub const common_tabs: List<Tabs> = [:stops(2), :stops(4), :stops(8)]
 
@@ -176,7 +179,7 @@ spec fn plain_counting(document: Document, search: Search, counting: Counting) -
 }
 
 // True if the counting's crlf=1 shows only at line endings, where there's no sample.
-spec fn overlooks_crlf(search: Search, counting: Counting) -> Bool {
+pub spec fn overlooks_crlf(search: Search, counting: Counting) -> Bool {
   counting.by_line
     and counting.crlf_as_one
     and counting.unit != :column
@@ -228,6 +231,49 @@ pub proof fn plain_form_writes_alike(
   }
 
   plain_counting_counts_alike(document, search, convention.counting, boundary)
+}
+
+// So it reads a place in the same way too, unless that's a range and no sample is.
+pub proof fn plain_form_reads_alike(
+  document: Document,
+  search: Search,
+  convention: Convention,
+  place: Place,
+) {
+  require not overlooks_crlf(search, convention.counting)
+
+  spec plain = plain_form(document, search, convention)
+  claim every span: Span {
+    if (search.has_ranges or place.end is none) and reads_as(document, plain, place, span) {
+      reads_as(document, convention, place, span)
+    }
+  } by {
+    if span.fits(document.chars.size) {
+      plain_form_writes_alike(document, search, convention, span.start)
+      plain_form_writes_alike(document, search, convention, span.end else span.start)
+      plain_counting_prefers_alike(document, search, convention.counting, span.start)
+      plain_counting_prefers_alike(document, search, convention.counting, span.end else span.start)
+    }
+  }
+}
+
+proof fn plain_counting_prefers_alike(
+  document: Document,
+  search: Search,
+  counting: Counting,
+  boundary: Int,
+) {
+  require 0 <= boundary <= document.chars.size and not overlooks_crlf(search, counting)
+
+  spec plain = plain_counting(document, search, counting)
+  claim is_preferred(document, plain, boundary) == is_preferred(document, counting, boundary)
+
+  prove every other in 0..=document.chars.size {
+    line_at(document, plain, other) == line_at(document, counting, other)
+      and offset_at(document, plain, other) == offset_at(document, counting, other)
+  } by {
+    plain_counting_counts_alike(document, search, counting, other)
+  }
 }
 
 proof fn plain_counting_counts_alike(

@@ -1,11 +1,11 @@
 // What each command does, once its inputs have been read.
 import ./batches { Batch, has_overlap }
-import ./candidates { Search, is_tried }
+import ./candidates { Search, is_in_scope, is_tried, overlooks_crlf, plain_form_reads_alike }
 import ./changes { Change, Fate, Side, after_all, all_apply, carry }
 import ./convention { Convention }
 import ./convert { convert, express, is_answer_for }
 import ./counting { Document }
-import ./detect { explains_all, fitting, unexplained }
+import ./detect { explains_all, fitting, true_convention_is_found, unexplained }
 import ./edit_lists { BadEdit, EditList, Form }
 import ./excerpts { Excerpt }
 import ./locator { Locator, Span }
@@ -55,6 +55,7 @@ pub fn convert_from_samples(
   target: Convention,
   places: [Place],
 ) -> Report {
+  proved require search.suits(samples) and search.has_ranges == has_a_range(samples)
   claim succeeds == any source: Convention { is_fitting(document, search, samples, source) }
 
   // No answer is a guess: it's right in whichever of the fitting conventions the tool uses.
@@ -65,6 +66,17 @@ pub fn convert_from_samples(
       }
     }
   }
+
+  // It's also right for the tool itself, which may have options that its samples don't show.
+  claim before Report.add_answer(_, place, answer, _) {
+    every tool: Convention {
+      if could_have_written(document, search, samples, tool) {
+        converts_to(document, tool, target, place, answer.place, exactly: answer.is_exact)
+      }
+    }
+  }
+
+  claim before Report.add_answer(_, place, _, _) { place.end is none or has_a_range(samples) }
 
   // An answer is withheld only if one of those conventions has none, or two of them differ.
   claim before Report.add_refusal(_, place, _) {
@@ -79,6 +91,17 @@ pub fn convert_from_samples(
   var report = Report { remarks: found.map(source => source.name()) + remarks }
   for index, seen in readings.collect(document, found, target, places) {
     if seen.agreed() is some(answer) {
+      prove every tool: Convention {
+        if could_have_written(document, search, samples, tool) {
+          converts_to(document, tool, target, places[index], answer.place, exactly: answer.is_exact)
+        }
+      } by {
+        if could_have_written(document, search, samples, tool) {
+          true_convention_is_found(document, search, tool, samples)
+          plain_form_reads_alike(document, search, tool, places[index])
+        }
+      }
+
       report.add_answer(places[index], answer)
     } else {
       report.add_refusal(places[index], seen.reason())
@@ -288,6 +311,22 @@ spec fn is_fitting(
   convention: Convention,
 ) -> Bool {
   is_tried(document, search, convention) and explains_all(document, convention, samples)
+}
+
+// This leaves out only the tools that the README says the search can miss.
+spec fn could_have_written(
+  document: Document,
+  search: Search,
+  samples: [Excerpt],
+  tool: Convention,
+) -> Bool {
+  explains_all(document, tool, samples)
+    and is_in_scope(document, search, tool.counting)
+    and not overlooks_crlf(search, tool.counting)
+}
+
+spec fn has_a_range(samples: [Excerpt]) -> Bool {
+  any sample in samples { sample.place.end is not none }
 }
 
 spec fn are_batches_for(
