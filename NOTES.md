@@ -12,8 +12,9 @@
 6. The order in which a batch's edits are listed never changes where a place goes or whether I'm warned, except among insertions at one place.
 7. A place that's carried through batches stays beside the same text, or I'm told that it didn't.
 8. A batch is refused if its edits overlap or one has an invalid place. No edit is ever dropped, trimmed or moved to make it fit.
-9. Converting from samples gives the answers that I'd get by running `detect` and then `convert` myself, whichever of its names I chose.
+9. An answer from samples is the one that I'd get by running `detect` and then `convert` myself, whichever of its names I chose.
 10. Every place gets one line, in the order that I gave them, unless the whole run is refused.
+11. A range is answered from samples only if one of them is a range.
 
 ## Other rules that a user would notice
 - A character is a code point. So the places between a letter and its combining accent, and between CR and LF, are character boundaries.
@@ -40,5 +41,4 @@
 - `detect` refuses an empty list of samples, and never names a near miss.
 - `detect` tries tab settings and `bom=0` only if the file has a tab or a byte order mark. With no tab, columns are named with `tabs=8`, whatever `--tabs` says. It tries `crlf=1` only if the file has a CR LF, and never for columns. With `line:`, a sample also has to be empty, start with LF, or end with CR or LF.
 - With `--from-samples`, a place that some conventions answer and others refuse is ambiguous. One that they all refuse gets each different reason, but a wrong form is told just once. An answer that they agree on is inexact if it is for any of them.
-- If no sample is a range, `--from-samples` reads a range as ending just after its text, as the names from `detect` do. Only standard error says that the samples didn't show it.
 - A file that isn't valid UTF-8 is refused.

@@ -89,6 +89,8 @@ If several fit, a place is answered only if they all agree on it. Otherwise it g
     0:6	7
     0:9	-	ambiguous: 12; or 13
 
+If no sample is a range, every range that you ask about, valid or not, gets `-` and `ambiguous: no sample shows how ranges end`. Positions are still answered.
+
 ## Conventions
 
 A convention is `UNIT` for offsets from the start of the file, or `line:UNIT`. The units are `byte`, `utf16`, `char` (a code point) and `column`. Counting starts at 0, or at 1 for a part that's followed by `@1`. Options follow commas.
@@ -134,12 +136,13 @@ These are proved for every text and convention, against the definitions in src/m
 **Converting from samples**
 - The run is refused just when `detect` would name no convention.
 - An answer names the same place as the one that was given, in every convention that `detect` would name. Unless it's marked inexact, it's read back as that place.
-- A place goes unanswered only if one of those conventions can't convert it, or two of them give different answers.
+- The same goes for your tool's own convention, if it explains every sample, whatever options they don't show. The exceptions are under *What the search can miss*.
+- A range is answered only if a sample is a range. Any other place goes unanswered only if a convention that `detect` would name can't convert it, or two of them give different answers.
 
 **What the search can miss.** In these cases, a name from `detect` or an answer from samples can be wrong for your tool, even with exit code 0.
 - Your tool counts columns, and you gave no `--widths`.
 - Its tab setting wasn't tried. Fixed tabs are tried only if `--tabs` lists them, and giving `--tabs` drops the usual stops of 2, 4 and 8.
-- It has inclusive ends, and no sample is a range.
+- It has inclusive ends, no sample is a range, and you copy a name from `detect` to read ranges with. `--from-samples` doesn't answer those.
 - It uses `line:` with `crlf=1`, and no sample's text ends with a CR or an LF. That affects only the places just after a CR or an LF.
 
 **Only tested.** The proofs start once the inputs have been read, and stop before the answers are printed. They leave out:

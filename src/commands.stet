@@ -78,9 +78,9 @@ pub fn convert_from_samples(
 
   claim before Report.add_answer(_, place, _, _) { place.end is none or has_a_range(samples) }
 
-  // An answer is withheld only if one of those conventions has none, or two of them differ.
+  // Any other answer is withheld only if a fitting convention has none, or two of them differ.
   claim before Report.add_refusal(_, place, _) {
-    any named: List<Convention> {
+    (place.end is not none and not has_a_range(samples)) or any named: List<Convention> {
       are_fitting(document, search, samples, named) and is_unsettled(document, named, target, place)
     }
   }
@@ -90,7 +90,9 @@ pub fn convert_from_samples(
 
   var report = Report { remarks: found.map(source => source.name()) + remarks }
   for index, seen in readings.collect(document, found, target, places) {
-    if seen.agreed() is some(answer) {
+    if places[index].end is not none and not search.has_ranges {
+      report.add_refusal(places[index], "ambiguous: no sample shows how ranges end")
+    } else if seen.agreed() is some(answer) {
       prove every tool: Convention {
         if could_have_written(document, search, samples, tool) {
           converts_to(document, tool, target, places[index], answer.place, exactly: answer.is_exact)

@@ -318,7 +318,8 @@ test "converting from samples agrees with convert --from each name that detect p
 ) with scenarios {
   text = (if has_bom { "\u{feff}" } else { "" }) + text_of(pieces)
   tool = sim.one_of(names_tried(text, drawn.any(sample => sample.is_range)))
-  list = batch_lines(samples_of(text, tool, drawn))
+  samples = samples_of(text, tool, drawn)
+  list = batch_lines(samples)
   valid = valid_places(Model(text, Convention.parse(tool)), text)
   asked = Set.of(valid.flat_map(place => with_near_misses(place))).keys()
 
@@ -331,7 +332,16 @@ test "converting from samples agrees with convert --from each name that detect p
   outcome = run_on(text, list, "{command} --from-samples list", asked)
   lines = outcome.stdout.lines()
   expect outcome.stderr == detected.stdout + detected.stderr and lines.size == asked.size
-  for index, line in lines { expect line == merged(by_hand.map(output => output[index])) }
+  has_ranges = samples.any(sample => sample.place.end is not none)
+  for index, place in asked {
+    expect lines[index]
+      == if has_ranges or place.end is none {
+        merged(by_hand.map(output => output[index]))
+      } else {
+        "{place}\t-\tambiguous: no sample shows how ranges end"
+      }
+  }
+
   expect outcome.exit_code == if lines.any(line => line.count("\t") > 1) { 1 } else { 0 }
 }
 

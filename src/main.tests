@@ -478,7 +478,8 @@ test "convert passes on what detect says it couldn't try" with scenarios {
   with_tool(() => {
     write_file("text", "né = 1\r\n😀 = né\r\n")
     expect convert_by("text", "0 né\n16 né\n", "--to line:utf16 14 6 16-19") == CommandResult {
-      stdout: "14\t1:3\n6\t0:5\n16-19\t1:5-1:7\n",
+      exit_code: 1,
+      stdout: "14\t1:3\n6\t0:5\n16-19\t-\tambiguous: no sample shows how ranges end\n",
       stderr: """
         byte
         1 of the 24 conventions that were tried explains every sample.
