@@ -336,6 +336,37 @@ test "a lone CR ends no line in JSON either" with scenarios {
   })
 }
 
+test "a JSON edit that would cut a CR LF in two stops the run" with scenarios {
+  with_tool(() => {
+    cut = "is past the end of its line, at 0:3, and would cut a CR LF in two"
+    text = "abc\r\ndef\r\n"
+    edits = json_edit(each([0, 0, 0, 4], [0, 4, 1, 0], [0, 4, 0, 4]), each("X", ""))
+    expect carry(text, "[{edits}]", "--from byte 5-8 {each("", "--edits-in line:byte")}")
+      == refused("edits, edit 1: 0:4 {cut}")
+
+    inclusive = "--from byte --edits-in line:char,end=last-char 5-8"
+    expect carry(text, "[{json_edit([0, 0, 0, 3], "X")}]", inclusive)
+      == refused("edits, edit 1: 0:3 {cut}")
+
+    // What counts is the text before the edit's batch.
+    (add_cr, remove_cr) = (json_edit([0, 3, 0, 3], "\r"), json_edit([0, 3, 1, 0], "d\n"))
+    insert = json_edit([0, 4, 0, 4], "X")
+    expect carry("abc\n", "[[{add_cr}], [{insert}]]", "--from byte 0")
+      == refused("edits, edit 2: 0:4 {cut}")
+    expect carry(text, "[[{remove_cr}], [{insert}]]", "--from byte 5-8") == answered("5-8\t6-9\n")
+  })
+}
+
+test "a plain edit, or a place that's asked about, may be inside a CR LF" with scenarios {
+  with_tool(() => {
+    text = "abc\r\ndef\r\n"
+    expect carry(text, "0:0-0:4 X", "--from byte --edits-in line:utf16 5-8 {each("", "--batches")}")
+      == answered("5-8\t2-5\n")
+    expect carry(text, "[{json_edit([0, 0, 0, 3], "X")}]", "--from byte 5-8 4")
+      == answered("5-8\t3-6\n4\t2\n")
+  })
+}
+
 fn detect(file: Str, samples: Str, options: Str = "--widths widths") -> CommandResult {
   write_file("samples", samples)
   run_command("detect {file} samples {options}")
