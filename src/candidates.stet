@@ -6,7 +6,7 @@ import ./counting {
 }
 import ./excerpts { Excerpt }
 import ./locator { Span }
-import ./meaning { last_counted, names, names_end, reads_as }
+import ./meaning { last_counted, names, names_end, reads_as, splits_crlf }
 import ./places { Place, Position }
 
 pub const common_tabs: List<Tabs> = [:stops(2), :stops(4), :stops(8)]
@@ -195,10 +195,6 @@ spec fn plain_numbering(search: Search, counting: Counting, numbering: Numbering
   }
 
   plain
-}
-
-spec fn splits_crlf(document: Document, boundary: Int) -> Bool {
-  document.chars.get(boundary - 1) == '\r' and document.chars.get(boundary) == '\n'
 }
 
 spec fn follows_cr_or_lf(document: Document, boundary: Int) -> Bool {

@@ -9,7 +9,7 @@ import ./detect { explains_all, fitting, true_convention_is_found, unexplained }
 import ./edit_lists { BadEdit, EditList, Form }
 import ./excerpts { Excerpt }
 import ./locator { Locator, Span }
-import ./meaning { names_nothing, names_span, reads_as }
+import ./meaning { names_nothing, names_span, reads_as, splits_crlf }
 import ./places { Place }
 import ./readings { converts_to, is_unsettled }
 import ./report { Report, explain }
@@ -122,13 +122,13 @@ pub fn carry_all(document: Document, how: Carrying, edits: EditList, places: [Pl
     reads_as(document, how.source, place, span)
       and used.convention() == how.target
       and any made: List<Batch> {
-        are_batches_for(document, how.edits_in, edits.batches, made)
+        are_batches_for(document, how.edits_in, edits.form, edits.batches, made)
           and is_after(document, made, used.ruler.document)
           and fate == carry(span, made, how.side)
       }
   }
 
-  (edited, batches) = make_edits(document, how.edits_in, edits.batches)
+  (edited, batches) = make_edits(document, how.edits_in, edits.form, edits.batches)
   reader = Locator(document, how.source)
   writer = Locator(edited, how.target)
   var report = Report {}
@@ -148,12 +148,13 @@ pub fn carry_all(document: Document, how: Carrying, edits: EditList, places: [Pl
 fn make_edits(
   take document: Document,
   convention: Convention,
+  form: Form,
   edits: [List<Excerpt>],
 ) -> (Document, List<Batch>) {
   // Each batch is made once and in order, and nothing else in the text is changed.
   spec original = old document
   claim if succeeds {
-    are_batches_for(original, convention, edits, result.1)
+    are_batches_for(original, convention, form, edits, result.1)
       and is_after(original, result.1, result.0)
   }
 
@@ -161,19 +162,20 @@ fn make_edits(
   claim if fails {
     any made: List<Batch> {
       made.size < edits.size
-        and are_batches_for(original, convention, edits[..made.size], made)
+        and are_batches_for(original, convention, form, edits[..made.size], made)
         and any current: Document {
-          is_after(original, made, current) and is_faulty(current, convention, edits[made.size])
+          is_after(original, made, current)
+            and is_faulty(current, convention, form, edits[made.size])
         }
     }
   }
 
   var batches = List<Batch>()
   for index, listed in edits {
-    invariant are_batches_for(original, convention, edits[..index], batches)
+    invariant are_batches_for(original, convention, form, edits[..index], batches)
     invariant is_after(original, batches, document)
 
-    batch = read_batch(document, convention, listed)
+    batch = read_batch(document, convention, form, listed)
     batch.apply(edit document.chars)
     batches.push(batch)
   }
@@ -181,17 +183,17 @@ fn make_edits(
   (document, batches)
 }
 
-fn read_batch(document: Document, convention: Convention, listed: [Excerpt]) -> Batch {
-  claim if succeeds { is_batch_for(document, convention, listed, result) }
-  claim if fails { is_faulty(document, convention, listed) }
+fn read_batch(document: Document, convention: Convention, form: Form, listed: [Excerpt]) -> Batch {
+  claim if succeeds { is_batch_for(document, convention, form, listed, result) }
+  claim if fails { is_faulty(document, convention, form, listed) }
 
   locator = Locator(document, convention)
-  Batch(listed.map(excerpt => read_change(locator, excerpt)))
+  Batch(listed.map(excerpt => read_change(locator, form, excerpt)))
 }
 
-fn read_change(locator: Locator, excerpt: Excerpt) -> Change {
+fn read_change(locator: Locator, form: Form, excerpt: Excerpt) -> Change {
   claim if succeeds {
-    is_change_for(locator.ruler.document, locator.convention(), excerpt, result)
+    is_change_for(locator.ruler.document, locator.convention(), form, excerpt, result)
   }
 
   claim if fails {
@@ -334,6 +336,7 @@ spec fn has_a_range(samples: [Excerpt]) -> Bool {
 spec fn are_batches_for(
   original: Document,
   convention: Convention,
+  form: Form,
   edits: [List<Excerpt>],
   batches: [Batch],
 ) -> Bool {
@@ -342,7 +345,7 @@ spec fn are_batches_for(
     and every index, batch in batches {
       any current: Document {
         is_after(original, batches[..index], current)
-          and is_batch_for(current, convention, edits[index], batch)
+          and is_batch_for(current, convention, form, edits[index], batch)
       }
     }
 }
@@ -350,35 +353,43 @@ spec fn are_batches_for(
 spec fn is_batch_for(
   document: Document,
   convention: Convention,
+  form: Form,
   listed: [Excerpt],
   batch: Batch,
 ) -> Bool {
   any changes: List<Change> {
-    are_changes_for(document, convention, listed, changes) and batch.is_made_of(changes)
+    are_changes_for(document, convention, form, listed, changes) and batch.is_made_of(changes)
   }
 }
 
-spec fn is_faulty(document: Document, convention: Convention, listed: [Excerpt]) -> Bool {
+spec fn is_faulty(
+  document: Document,
+  convention: Convention,
+  form: Form,
+  listed: [Excerpt],
+) -> Bool {
   any excerpt in listed { names_nothing(document, convention, excerpt.place) }
     or any changes: List<Change> {
-      are_changes_for(document, convention, listed, changes) and has_overlap(changes)
+      are_changes_for(document, convention, form, listed, changes) and has_overlap(changes)
     }
 }
 
 spec fn are_changes_for(
   document: Document,
   convention: Convention,
+  form: Form,
   listed: [Excerpt],
   changes: [Change],
 ) -> Bool {
   changes.size == listed.size and every index, change in changes {
-    is_change_for(document, convention, listed[index], change)
+    is_change_for(document, convention, form, listed[index], change)
   }
 }
 
 spec fn is_change_for(
   document: Document,
   convention: Convention,
+  form: Form,
   excerpt: Excerpt,
   change: Change,
 ) -> Bool {
@@ -388,9 +399,16 @@ spec fn is_change_for(
   }
 
   reads_as(document, convention, excerpt.place, span)
+    and may_edit(document, form, span)
     and change.end == (span.end else span.start)
     and change.inserted == excerpt.chars
     and change.number == excerpt.number
+}
+
+// The protocol has no place between a CR and its LF.
+spec fn may_edit(document: Document, form: Form, span: Span) -> Bool {
+  form != :json
+    or not (splits_crlf(document, span.start) or splits_crlf(document, span.end else span.start))
 }
 
 spec fn is_after(original: Document, batches: [Batch], edited: Document) -> Bool {

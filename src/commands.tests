@@ -72,7 +72,13 @@ type DrawnEdits = List<DrawnEdit> where it.size <= 5
 type DrawnBatches = List<DrawnEdits> where it.size <= 3
 
 // Batches of edits as the user gives them, with what they mean and the text that they leave.
-data Script { text: Text, written: List<List<Excerpt>> = [], meant: List<List<Change>> = [] }
+data Script {
+  text: Text,
+  form: Form = :lines,
+  written: List<List<Excerpt>> = [],
+  meant: List<List<Change>> = [],
+  inside_crlf: List<Int> = [],  // The numbers of the edits that start or end inside a CR LF.
+}
 
 // Leaves out an edit that would overlap an earlier one.
 fn Script.add_batch(edit self, drawn: [DrawnEdit], convention: Convention, has_separators: Bool) {
@@ -80,13 +86,19 @@ fn Script.add_batch(edit self, drawn: [DrawnEdit], convention: Convention, has_s
   var written = List<Excerpt>(), meant = List<Change>()
   for each_edit in drawn {
     (excerpt, change) =
-      edit_of(each_edit, @text, convention, earlier + meant.size + 1) else continue
+      edit_of(each_edit, @text, convention, earlier + meant.size + 1, @form) else continue
     if meant.any(other => overlap(change, other)) { continue }
     written.push(excerpt)
     meant.push(change)
   }
 
   var chars = @text.char_list()
+  for change in meant {
+    if [change.start, change.end].any(at => chars.slice(at - 1, at + 1) == ['\r', '\n']) {
+      @inside_crlf.push(change.number)
+    }
+  }
+
   for change in pins.in_text_order(meant, chars.size).reversed() {
     chars = chars[..change.start] + change.inserted + chars[change.end..]
   }
@@ -96,13 +108,19 @@ fn Script.add_batch(edit self, drawn: [DrawnEdit], convention: Convention, has_s
   @meant.push(meant)
 }
 
-fn edit_of(drawn: DrawnEdit, text: Str, convention: Convention, number: Int) -> (Excerpt, Change)? {
+fn edit_of(
+  drawn: DrawnEdit,
+  text: Str,
+  convention: Convention,
+  number: Int,
+  form: Form = :lines,
+) -> (Excerpt, Change)? {
   size = text.char_count()
   model = Model(text, convention)
   at = Int(drawn.at) % (size + 1)
   wanted = Span {
     start: at,
-    end: if drawn.removed == 0 { none } else { min(at + drawn.removed, size) },
+    end: if drawn.removed == 0 and form == :lines { none } else { min(at + drawn.removed, size) },
   }
 
   place = try model.write(wanted)
@@ -131,10 +149,27 @@ fn batch_lines(batch: [Excerpt]) -> Text {
 fn excerpt_line(place: Place, chars: [Char]) -> Text { "{place} {json.quote(joined(chars))}\n" }
 fn joined(chars: [Char]) -> Text { chars.map(char => "{char}").join("") }
 
+fn Script.json(self) -> Text {
+  batches = @written.map(batch => "[{batch.map(json_edit).join(",")}]")
+  "[{batches.join(",")}]"
+}
+
+fn json_edit(excerpt: Excerpt) -> Text {
+  end = excerpt.place.end else panic("a JSON edit has a range")
+  var range = json.object()
+  for (name, position) in [("start", excerpt.place.start), ("end", end)] {
+    line = position.line else panic("a JSON edit has lines")
+    range = range.object(name, json.object().put("line", line).put("character", position.offset))
+  }
+
+  json.object().object("range", range).put("newText", joined(excerpt.chars)).finish()
+}
+
 // `list` is the script as it's written for these options.
 fn expect_carried(text: Str, script: Script, list: Str, options: Str, drawn: Carrying) {
   (source, edits_in, target) =
     (nameable(drawn.source), nameable(drawn.edits_in), nameable(drawn.target))
+  blame = if script.form == :json { "edit" } else { "the edit on line" }
   reader = Model(text, source)
   writer = Model(script.text, target)
   asked = valid_places(reader, text)
@@ -142,7 +177,7 @@ fn expect_carried(text: Str, script: Script, list: Str, options: Str, drawn: Car
     span = reader.read(place) else panic("the model reads what it writes")
     match pins.fate_of(text.char_count(), span, script.meant, drawn.side) {
       :kept(moved) => writer.answer(moved)
-      :changed(moved, line) => {
+      :changed(moved, number) => {
         has_text = span.end is some(end) and end > span.start
         effect = if has_text {
           "altered its text"
@@ -150,9 +185,9 @@ fn expect_carried(text: Str, script: Script, list: Str, options: Str, drawn: Car
           "and an earlier one altered both of its sides"
         }
 
-        writer.answer(moved, ["changed: the edit on line {line} {effect}"])
+        writer.answer(moved, ["changed: {blame} {number} {effect}"])
       }
-      :lost(line) => "-\tlost: the edit on line {line} replaced the text around it"
+      :lost(number) => "-\tlost: {blame} {number} replaced the text around it"
     }
   })
 
@@ -187,6 +222,26 @@ test "carry agrees with the model through batches" (
   }
 
   expect_carried(text, script, script.written.map(batch_lines).join("---\n"), "--batches", drawn)
+}
+
+test "JSON edits are refused just if one is inside a CR LF, and otherwise agree with the model" (
+  pieces: ShortText,
+  edits: DrawnBatches,
+  drawn: Carrying,
+) with scenarios {
+  text = "{text_of(pieces)}\r\n"
+  var how = drawn, script = Script { text, form: :json }
+  how.edits_in.counting.by_line = true
+  edits_in = nameable(how.edits_in)
+  for batch in edits { script.add_batch(batch, edits_in, has_separators: false) }
+
+  number =
+    script.inside_crlf.first() else return expect_carried(text, script, script.json(), "", how)
+  outcome =
+    run_on(text, script.json(), "carry text list --from byte --edits-in {edits_in.name()} 0")
+  expect outcome.exit_code == 2 and outcome.stdout == ""
+  expect outcome.stderr.starts_with("textpos: list, edit {number}: ")
+  expect outcome.stderr.contains("past the end of its line")
 }
 
 test "a batch is refused just if it has an overlap, and the edits that are named do overlap" (

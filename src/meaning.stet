@@ -72,6 +72,10 @@ pub spec fn last_counted(document: Document, counting: Counting, end: Int) -> In
   if is_counted { end - 1 } else { last_counted(document, counting, end - 1) }
 }
 
+pub spec fn splits_crlf(document: Document, boundary: Int) -> Bool {
+  document.chars.get(boundary - 1) == '\r' and document.chars.get(boundary) == '\n'
+}
+
 spec fn is_numbered(convention: Convention, position: Position, line: Int, offset: Int) -> Bool {
   if position.offset != offset + convention.numbering.first_offset { return false }
   number = position.line else return not convention.counting.by_line
