@@ -15,6 +15,7 @@
 9. An answer from samples is the one that I'd get by running `detect` and then `convert` myself, whichever of its names I chose.
 10. Every place gets one line, in the order that I gave them, unless the whole run is refused.
 11. A range is answered from samples only if one of them is a range.
+12. A JSON edit never starts or ends inside a CR LF. It's refused, and never moved to fit.
 
 ## Other rules that a user would notice
 - A character is a code point. So the places between a letter and its combining accent, and between CR and LF, are character boundaries.

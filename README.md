@@ -57,6 +57,8 @@ A list of edits that starts with `[` is in the Language Server Protocol's form. 
 
 Its places are `line:utf16` unless you pass `--edits-in`, whatever `--from` says. Other fields are ignored. Messages count the edits from 1, through all the batches. Unlike in the protocol, a CR by itself ends no line.
 
+A JSON edit that starts or ends between a CR and its LF, in the text before its batch, is past the end of its line. That stops the run with exit code 2, whatever `--edits-in` says. Other edits, and the places that you ask about, may be there.
+
 ## Detect a convention
 
     $ cat samples.txt
@@ -124,7 +126,7 @@ These are proved for every text and convention, against the definitions in src/m
 
 **Carrying, through any batches of edits** (in a plain list, each edit is a batch)
 - Each edit is made once, at its place in the text that the earlier batches left. Places are read in the original text, and answers are counted in the final one.
-- A batch is refused just when one of its places isn't in that text, or two of its edits overlap.
+- A batch is refused just when one of its places isn't in that text, two of its edits overlap, or a JSON edit starts or ends inside a CR LF there.
 - However a batch's edits are listed, a place ends up after the same number of characters, and is `changed` or `lost` in the same cases.
 - If an answer isn't marked `changed` or `inexact`, a range covers the same text as before, and a position or an empty range has the same neighbor on at least one side. The start or the end of the file can be that neighbor.
 - A place is lost just when one edit replaces the text around it, or around one of its ends. Otherwise it's changed just when an edit removes or inserts text inside the range, or when edits part a position or an empty range from both of its neighbors. The first edit at fault is the one that's blamed.

@@ -10,7 +10,7 @@ import ./edit_lists { BadEdit, EditList, Form }
 import ./excerpts { Excerpt }
 import ./locator { Locator, Span }
 import ./meaning { names_nothing, names_span, reads_as, splits_crlf }
-import ./places { Place }
+import ./places { Place, Position }
 import ./readings { converts_to, is_unsettled }
 import ./report { Report, explain }
 import ./verdict
@@ -197,7 +197,7 @@ fn read_change(locator: Locator, form: Form, excerpt: Excerpt) -> Change {
   }
 
   claim if fails {
-    names_nothing(locator.ruler.document, locator.convention(), excerpt.place)
+    is_invalid(locator.ruler.document, locator.convention(), form, excerpt.place)
   }
 
   number = excerpt.number
@@ -205,7 +205,21 @@ fn read_change(locator: Locator, form: Form, excerpt: Excerpt) -> Change {
     fail BadEdit { number, reason: explain(locator, problem) }
   }
 
-  Change { start: span.start, end: span.end else span.start, inserted: excerpt.chars, number }
+  (start, end) = (span.start, span.end else span.start)
+  if form == :json {
+    refuse_inside_crlf(locator, number, excerpt.place.start, start)
+    refuse_inside_crlf(locator, number, excerpt.place.end else excerpt.place.start, end)
+  }
+
+  Change { start, end, inserted: excerpt.chars, number }
+}
+
+// In the protocol, a line's text ends before its CR LF. `position` is how the edit wrote
+// `boundary`.
+fn refuse_inside_crlf(locator: Locator, number: Int, position: Position, boundary: Int) {
+  if not locator.ruler.document.is_crlf_at(boundary - 1) { return }
+  reason = explain(locator, :missed(position, :past_line_end(boundary - 1)))
+  fail BadEdit { number, reason: "{reason}, and would cut a CR LF in two" }
 }
 
 fn add_fate(
@@ -368,10 +382,16 @@ spec fn is_faulty(
   form: Form,
   listed: [Excerpt],
 ) -> Bool {
-  any excerpt in listed { names_nothing(document, convention, excerpt.place) }
+  any excerpt in listed { is_invalid(document, convention, form, excerpt.place) }
     or any changes: List<Change> {
       are_changes_for(document, convention, form, listed, changes) and has_overlap(changes)
     }
+}
+
+spec fn is_invalid(document: Document, convention: Convention, form: Form, place: Place) -> Bool {
+  names_nothing(document, convention, place) or any span: Span {
+    reads_as(document, convention, place, span) and not may_edit(document, form, span)
+  }
 }
 
 spec fn are_changes_for(

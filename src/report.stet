@@ -51,7 +51,8 @@ fn explain_miss(locator: Locator, miss: Miss) -> Text {
       name = if char == '\t' { "a tab" } else { code_name(Int(char)) }
       "inside {name}, between {locator.write_position(at)} and {locator.write_position(at + 1)}"
     }
-    :past_line_end(line_feed) => "past the end of its line, at {locator.write_position(line_feed)}"
+    :past_line_end(line_ending) =>
+      "past the end of its line, at {locator.write_position(line_ending)}"
     :past_file_end => {
       "past the end of the file, at {locator.write_position(locator.ruler.last_boundary())}"
     }

@@ -16,7 +16,7 @@ pub type Ruler {
   claim every index, mark in @checkpoints { is_mark_of(@document, @counting, index * stride, mark) }
 
 // Why a mark belongs to no boundary. Each number is the index of a character.
-pub type Miss = before_start | inside(Int) | past_line_end(line_feed: Int) | past_file_end
+pub type Miss = before_start | inside(Int) | past_line_end(line_ending: Int) | past_file_end
 
 pub fn Ruler.new(document: Document, counting: Counting) -> Ruler {
   claim identical(result.document, document) and result.counting == counting

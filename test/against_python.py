@@ -112,7 +112,10 @@ def check_batches(text):
         while (start := end + random.choice([0, 0, 1, 9])) <= len(edited):
             end = min(start + random.randint(0, 2), len(edited))
             new = "".join(random.choices(PIECES + ["\n", "\r\n"], k=random.randint(0, 2)))
-            edits.append((start, end, new))
+            if "\r\n" in (edited[start - 1:start + 1], edited[end - 1:end + 1]):
+                check_cut(batches, json_edit(edited, start, end, new))
+            else:
+                edits.append((start, end, new))
 
         ranks = {edit[:2]: random.random() for edit in edits}
         batches.append([json_edit(edited, *edit) for edit in sorted(edits, key=lambda edit: ranks[edit[:2]])])
@@ -125,6 +128,16 @@ def check_batches(text):
     check_followed(text, edited, origins, source, target)
 
 
+# An edit that starts or ends inside a CR LF stops the run.
+def check_cut(batches, edit):
+    save("edits", json.dumps(batches + [[edit]]))
+    done = subprocess.run([os.environ["PROGRAM"], *"carry text edits --from byte 0".split()],
+                          capture_output=True, encoding="utf-8")
+    assert (done.returncode, done.stdout) == (2, ""), edit
+    assert f"edit {sum(map(len, batches)) + 1}: " in done.stderr, done.stderr
+    assert "past the end of its line" in done.stderr, done.stderr
+
+
 def json_edit(text, start, end, new):
     def at(index):
         lines = text[:index].split("\n")
@@ -135,7 +148,8 @@ def json_edit(text, start, end, new):
 
 def check_detect(text):
     for convention in EXACT + [COLUMNS]:
-        starts = random.sample(range(len(text) - 3), 30)
+        # Only a sample that splits a CR LF can rule out crlf=1 within lines.
+        starts = random.sample(range(len(text) - 3), 30) + [text.index("\n")]
         save("samples", "".join(
             f"{span(text, convention, at, at + 3)} {json.dumps(text[at:at + 3])}\n" for at in starts))
         assert run("detect text samples") == [[convention]], convention
