@@ -611,3 +611,20 @@ test "convert answers no range, valid or not, unless a sample is a range" with s
     expect settled.exit_code == 0 and settled.stdout == "2:7-2:10\t14-18\n"
   })
 }
+
+test "fixed tabs aren't taken for tab stops" with scenarios {
+  with_tool(() => {
+    write_file("text", "\tone\nab\tcdefg\n")
+    open = convert_by("text", "0:4-0:7 one\n", "--to byte 1:6 0:5")
+    expect open.exit_code == 1 and open.stdout == "1:6\t-\tambiguous: 10; or 8\n0:5\t2\n"
+    expect open.stderr.lines().has("line:utf16,tabs=fixed-4") and open.stderr.contains("- tabs: ")
+
+    settled = convert_by("text", "0:4-0:7 one\n1:6 cdefg\n", "--to byte 1:7-1:9 1:6")
+    expect settled.exit_code == 0 and settled.stdout == "1:7-1:9\t9-11\n1:6\t8\n"
+    expect settled.stderr.lines().has("line:char,tabs=fixed-4")
+
+    // --tabs replaces all of the usual settings, and adds no fixed ones of its own.
+    expect detect("text", "0:4-0:7 one\n", "--tabs 4").stdout
+      == "line:byte,tabs=4\nline:utf16,tabs=4\nline:char,tabs=4\n"
+  })
+}
