@@ -266,17 +266,20 @@ test "a batch is refused just if it has an overlap, and the edits that are named
   expect if refusals.is_empty() { outcome == CommandResult {} } else { refusals.has(outcome) }
 }
 
-// Spells out the names that NOTES.md says are tried on a text, with no --tabs.
+const usual_tab_settings = "2 4 8 fixed-2 fixed-4 fixed-8"
+
+// Spells out the names that README.md and NOTES.md say are tried on a text, with no --tabs.
 fn names_tried(text: Str, has_ranges: Bool, has_line_endings: Bool = true) -> List<Text> {
   crlf = if text.contains("\r\n") { "|,crlf=1" } else { "" }
+  usual_tabs = usual_tab_settings.words().map(setting => "|,tabs={setting}").join("")
   var found = List<Text>()
   for unit in ["byte", "utf16", "char", "column"] {
     if unit != "column" { found += combinations([unit, "|@1", crlf]) }
 
     tabs = match (unit, text.has('\t')) {
-      ("column", true) => ",tabs=1|,tabs=2|,tabs=4|,tabs=8"
+      ("column", true) => ",tabs=1{usual_tabs}"
       ("column", false) => ",tabs=8"
-      (_, true) => "|,tabs=2|,tabs=4|,tabs=8"
+      (_, true) => usual_tabs
       (_, false) => ""
     }
 
@@ -362,6 +365,20 @@ test "detect singles out every tool that it tries, given enough samples" with sc
     expect named.replace(",bom=0", "") == "{tool}\n".replace(",bom=0", "").repeat(2)
   } else {
     expect named == "{tool}\n"
+  }
+}
+
+test "with no --tabs, a search runs as if the usual settings were listed in order" (
+  pieces: ShortText,
+  drawn: DrawnSamples,
+) with scenarios {
+  text = "\t{text_of(pieces)}"
+  tool = sim.one_of(names_tried(text, drawn.any(sample => sample.is_range)))
+  list = batch_lines(samples_of(text, tool, drawn))
+  asked = valid_places(Model(text, Convention.parse(tool)), text)
+  listed = usual_tab_settings.words().map(setting => "--tabs {setting}").join(" ")
+  for command in ["detect text list", "convert text --from-samples list --to byte"] {
+    expect run_on(text, list, command, asked) == run_on(text, list, "{command} {listed}", asked)
   }
 }
 
