@@ -67,9 +67,9 @@ A JSON edit that starts or ends between a CR and its LF, in the text before its 
     1:9-1:13 line
     $ textpos detect text.txt samples.txt --widths widths.txt
     line:utf16
-    1 of the 204 conventions that were tried explains every sample.
+    1 of the 348 conventions that were tried explains every sample.
 
-A sample is a range that the tool reported and the word that it should cover, or a position and the word that starts there. Every convention that fits is printed, in the form that `--from` takes. Standard error says what's still open and which sample would help, or which samples nothing explains. Tabs are tried as one unit and with stops every 2, 4 and 8. To try other settings in place of those stops, repeat `--tabs`, as in `--tabs 3 --tabs fixed-4`.
+A sample is a range that the tool reported and the word that it should cover, or a position and the word that starts there. Every convention that fits is printed, in the form that `--from` takes. Standard error says what's still open and which sample would help, or which samples nothing explains. Tabs are tried as one unit, and with the settings 2, 4, 8, fixed-2, fixed-4 and fixed-8, in that order. To try others in place of those six, repeat `--tabs`, as in `--tabs 3 --tabs fixed-4`.
 
 ### Convert straight from samples
 
@@ -78,7 +78,7 @@ A sample is a range that the tool reported and the word that it should cover, or
     $ textpos convert text.txt --from-samples samples.txt --to byte --widths widths.txt 0:9-0:12
     0:9-0:12	12-15
     line:utf16
-    1 of the 204 conventions that were tried explains every sample.
+    1 of the 348 conventions that were tried explains every sample.
 
 Only the answers go to standard output. Standard error has each convention that fits, one on each line, and then `detect`'s remarks. If none fits, there are no answers, and the exit code is 2.
 
@@ -143,7 +143,7 @@ These are proved for every text and convention, against the definitions in src/m
 
 **What the search can miss.** In these cases, a name from `detect` or an answer from samples can be wrong for your tool, even with exit code 0.
 - Your tool counts columns, and you gave no `--widths`.
-- Its tab setting wasn't tried. Fixed tabs are tried only if `--tabs` lists them, and giving `--tabs` drops the usual stops of 2, 4 and 8.
+- Its tab setting wasn't tried. Sizes other than 1, 2, 4 and 8 are tried only if `--tabs` lists them, and giving `--tabs` drops the usual six settings.
 - It has inclusive ends, no sample is a range, and you copy a name from `detect` to read ranges with. `--from-samples` doesn't answer those.
 - It uses `line:` with `crlf=1`, and no sample's text ends with a CR or an LF. That affects only the places just after a CR or an LF.
 

@@ -9,7 +9,14 @@ import ./locator { Span }
 import ./meaning { last_counted, names, names_end, reads_as, splits_crlf }
 import ./places { Place, Position }
 
-pub const common_tabs: List<Tabs> = [:stops(2), :stops(4), :stops(8)]
+pub const common_tabs: List<Tabs> = [
+  :stops(2),
+  :stops(4),
+  :stops(8),
+  :fixed(2),
+  :fixed(4),
+  :fixed(8),
+]
 
 pub data Search {
   tabs: List<Tabs>,  // A tab is also tried as a single unit.

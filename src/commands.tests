@@ -347,7 +347,8 @@ test "detect finds a drawn tool, and names just the conventions that the model s
 }
 
 test "detect singles out every tool that it tries, given enough samples" with scenarios {
-  text = "\u{feff}a\té語\r\n\t😀b"
+  // The last tab starts just past a stop in every unit, which tells stops from fixed tabs.
+  text = "\u{feff}a\té語\r\n\ta\t😀b"
   chars = text.char_list()
   tool = each(names_tried(text, true))
   model = Model(text, Convention.parse(tool))

@@ -39,9 +39,10 @@ type Command =
 data ConvertOptions {
   source: Text?,       // how the places are counted
   samples: cli.File?,  // in place of --from, work that out from a tool's samples, as detect does
-  tabs: List<Text>,    // a tab setting for --from-samples to try, in place of 2, 4 and 8
-  target: Text,        // how to count the answers
-  widths: cli.File?,   // the table of character widths, which columns need
+  // a tab setting for --from-samples to try, in place of 2, 4, 8, fixed-2, fixed-4 and fixed-8
+  tabs: List<Text>,
+  target: Text,       // how to count the answers
+  widths: cli.File?,  // the table of character widths, which columns need
 }
 
 data CarryOptions {
@@ -54,7 +55,8 @@ data CarryOptions {
 }
 
 data DetectOptions {
-  tabs: List<Text>,   // a tab setting to try, N or fixed-N, in place of 2, 4 and 8
+  // a tab setting to try, N or fixed-N, in place of 2, 4, 8, fixed-2, fixed-4 and fixed-8
+  tabs: List<Text>,
   widths: cli.File?,  // the table of character widths, which columns need
 }
 

@@ -375,16 +375,17 @@ fn detect(file: Str, samples: Str, options: Str = "--widths widths") -> CommandR
 test "detect names the convention of each kind of tool" with scenarios {
   with_tool(() => {
     // A tab of two makes up for the emoji's second unit, until a sample comes between them.
-    expect detect("lf", "0:9-0:12 end\n1:9-1:13 line").stdout == "line:utf16\nline:char,tabs=2\n"
+    expect detect("lf", "0:9-0:12 end\n1:9-1:13 line").stdout
+      == "line:utf16\nline:char,tabs=2\nline:char,tabs=fixed-2\n"
     expect detect("lf", "0:9-0:12 end\n1:9-1:13 line\n0:1-0:5 café") == CommandResult {
       stdout: "line:utf16\n",
-      stderr: "1 of the 204 conventions that were tried explains every sample.\n",
+      stderr: "1 of the 348 conventions that were tried explains every sample.\n",
     }
 
     expect detect("lf", "1:2-1:5 café\n1:13-1:15 end\n2:1-2:6 second").stdout
       == "line@1:byte@1,end=last-char\n"
     expect detect("lf", "1:13-1:16 end\n2:11-2:15 line\n1:5-1:9 café").stdout
-      == "line@1:column@1,tabs=4\n"
+      == "line@1:column@1,tabs=4\nline@1:column@1,tabs=fixed-4\n"
     expect detect("lf", "8-11 end").stdout == "char\n"
     expect detect("crlf", "5-6 x\n1-2 b").stdout == "utf16,crlf=1,bom=0\nchar,crlf=1,bom=0\n"
   })
@@ -415,7 +416,7 @@ test "detect says what the samples leave open" with scenarios {
     expect detect("lf", "7 😀", "") == CommandResult {
       stdout: "byte\nutf16@1\nchar@1\n",
       stderr: """
-        3 of the 54 conventions that were tried explain every sample. They differ in:
+        3 of the 90 conventions that were tried explain every sample. They differ in:
         - the unit: add words that come after é, after an emoji and after 語
         - what offsets count from: add a word at the start of a line
         The file has no CR LF, so it can't show how the tool counts one.
@@ -447,7 +448,13 @@ test "detect asks for a sample that ends with a tab, if only that can settle the
   with_tool(() => {
     write_file("text", "\t😀é😀\t\na")
     outcome = detect("text", "0:5-0:6 é😀\n1:0-1:0 a")
-    expect outcome.stdout == "line:char,tabs=4,end=last-unit\nline:char,tabs=4,end=last-char\n"
+    expect outcome.stdout == """
+      line:char,tabs=4,end=last-unit
+      line:char,tabs=4,end=last-char
+      line:char,tabs=fixed-4,end=last-unit
+      line:char,tabs=fixed-4,end=last-char
+
+      """
     expect outcome.stderr.contains("ends with a tab")
   })
 }
@@ -468,7 +475,7 @@ test "detect doesn't pass off a tab setting that it couldn't test" with scenario
 
 test "detect names nothing if any sample doesn't fit" with scenarios {
   with_tool(() => {
-    none_fits = "None of the 204 conventions that were tried explains every sample.\n"
+    none_fits = "None of the 348 conventions that were tried explains every sample.\n"
     expect detect("lf", "0:9-0:12 end\n0:9-0:12 ent") == CommandResult {
       exit_code: 1,
       stderr: "{none_fits}- None explains 0:9-0:12, on line 2 of the samples.\n",
@@ -494,7 +501,7 @@ fn convert_by(file: Str, samples: Str, options: Str, input: Str = "") -> Command
 
 test "convert reads places in the convention that the samples show, and names it" with scenarios {
   with_tool(() => {
-    stderr = "line:utf16\n1 of the 204 conventions that were tried explains every sample.\n"
+    stderr = "line:utf16\n1 of the 348 conventions that were tried explains every sample.\n"
     expect convert_by("lf", utf16_samples, "--to byte --widths widths 0:6-0:8 1:7-1:8 1:0")
       == CommandResult { stdout: "0:6-0:8\t7-11\n1:7-1:8\t23-26\n1:0\t16\n", stderr }
 

@@ -14,7 +14,8 @@ seq 0 15 285 | sed 's/$/ é/' | sort -rn > edits
 "$PROGRAM" carry text edits --from utf16 --to byte 15000000 > answers
 printf '15000000\t18000040\n' | cmp - answers
 
-printf '0:16000000-0:16000004 word\n0:8-0:12 café\n' > samples
+# Fixed tabs of 8 also put a word at 16,000,000, so the last sample rules them out.
+printf '0:16000000-0:16000004 word\n0:8-0:12 café\n0:32-0:36 word\n' > samples
 "$PROGRAM" detect text samples --widths widths > answers
 # The emoji is two units and two columns, so these can't be told apart here.
 printf 'line:utf16,tabs=8\nline:column,tabs=8\n' | cmp - answers
