@@ -367,6 +367,31 @@ test "a plain edit, or a place that's asked about, may be inside a CR LF" with s
   })
 }
 
+test "a JSON edit on line 0 needs --edits-in if the file has a byte order mark" with scenarios {
+  with_tool(() => {
+    text = "\u{feff}a;b\n"
+    (on_first, on_second) = (json_edit([0, 2, 0, 2], "\n"), json_edit([1, 0, 1, 0], "x"))
+    options = "--from line:utf16,bom=0 0:1-0:2"
+    (edits, number) = each(("[{on_first}]", 1), ("[[{on_second}], [{on_second}, {on_first}]]", 3))
+    doubt = "it's on line 0, and can't show whether the file's byte order mark was counted"
+    advice = "Give --edits-in line:utf16, or line:utf16,bom=0 if your editor hides the mark"
+    expect carry(text, edits, options) == refused("edits, edit {number}: {doubt}. {advice}")
+    expect carry(text, edits, "{options} --edits-in line:utf16,bom=0")
+      == answered("0:1-0:2\t0:1-0:2\n")
+    expect carry(text, edits, "{options} --edits-in line:utf16") == answered("0:1-0:2\t1:0-1:1\n")
+  })
+}
+
+test "other edits need no --edits-in after a byte order mark" with scenarios {
+  with_tool(() => {
+    text = "\u{feff}a;b\r\ncd\r\nef\r\n"
+    source = "--from line:utf16,bom=0"
+    expect carry(text, "[{json_edit([1, 2, 2, 0], " ")}]", "{source} 0:1-0:2 2:0-2:2 0:4")
+      == answered("0:1-0:2\t0:1-0:2\n2:0-2:2\t1:3-1:5\n0:4\t0:4\n")
+    expect carry(text, each("[]", "0:2 x"), "{source} 0:1-0:2") == answered("0:1-0:2\t0:1-0:2\n")
+  })
+}
+
 fn detect(file: Str, samples: Str, options: Str = "--widths widths") -> CommandResult {
   write_file("samples", samples)
   run_command("detect {file} samples {options}")
