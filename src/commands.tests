@@ -165,10 +165,11 @@ fn json_edit(excerpt: Excerpt) -> Text {
   json.object().object("range", range).put("newText", joined(excerpt.chars)).finish()
 }
 
+fn edits_in_option(drawn: Carrying) -> Text { "--edits-in {nameable(drawn.edits_in).name()}" }
+
 // `list` is the script as it's written for these options.
 fn expect_carried(text: Str, script: Script, list: Str, options: Str, drawn: Carrying) {
-  (source, edits_in, target) =
-    (nameable(drawn.source), nameable(drawn.edits_in), nameable(drawn.target))
+  (source, target) = (nameable(drawn.source), nameable(drawn.target))
   blame = if script.form == :json { "edit" } else { "the edit on line" }
   reader = Model(text, source)
   writer = Model(script.text, target)
@@ -191,7 +192,7 @@ fn expect_carried(text: Str, script: Script, list: Str, options: Str, drawn: Car
     }
   })
 
-  conventions = "--from {source.name()} --edits-in {edits_in.name()} --to {target.name()}"
+  conventions = "--from {source.name()} --to {target.name()}"
   command = "carry text list {conventions} --side {drawn.side.name} {options}"
   expect_answers(run_on(text, list, command, asked), asked, answers)
 }
@@ -207,7 +208,8 @@ test "carry agrees with the model on every position and range" (
     script.add_batch([each_edit], nameable(drawn.edits_in), has_separators: false)
   }
 
-  expect_carried(text, script, script.written.map(batch_lines).join(""), "", drawn)
+  list = script.written.map(batch_lines).join("")
+  expect_carried(text, script, list, edits_in_option(drawn), drawn)
 }
 
 test "carry agrees with the model through batches" (
@@ -221,7 +223,23 @@ test "carry agrees with the model through batches" (
     script.add_batch(batch, nameable(drawn.edits_in), has_separators: true)
   }
 
-  expect_carried(text, script, script.written.map(batch_lines).join("---\n"), "--batches", drawn)
+  list = script.written.map(batch_lines).join("---\n")
+  expect_carried(text, script, list, "--batches {edits_in_option(drawn)}", drawn)
+}
+
+fn expect_json_carried(text: Str, script: Script, options: Str, drawn: Carrying) {
+  if script.inside_crlf.first() is some(number) {
+    expect_json_refused(text, script, options, number, "past the end of its line")
+  } else {
+    expect_carried(text, script, script.json(), options, drawn)
+  }
+}
+
+fn expect_json_refused(text: Str, script: Script, options: Str, number: Int, reason: Str) {
+  outcome = run_on(text, script.json(), "carry text list --from byte 0 {options}")
+  expect outcome.exit_code == 2 and outcome.stdout == ""
+  expect outcome.stderr.starts_with("textpos: list, edit {number}: ")
+  expect outcome.stderr.contains(reason)
 }
 
 test "JSON edits are refused just if one is inside a CR LF, and otherwise agree with the model" (
@@ -232,16 +250,32 @@ test "JSON edits are refused just if one is inside a CR LF, and otherwise agree 
   text = "{text_of(pieces)}\r\n"
   var how = drawn, script = Script { text, form: :json }
   how.edits_in.counting.by_line = true
-  edits_in = nameable(how.edits_in)
-  for batch in edits { script.add_batch(batch, edits_in, has_separators: false) }
+  for batch in edits {
+    script.add_batch(batch, nameable(how.edits_in), has_separators: false)
+  }
 
-  number =
-    script.inside_crlf.first() else return expect_carried(text, script, script.json(), "", how)
-  outcome =
-    run_on(text, script.json(), "carry text list --from byte --edits-in {edits_in.name()} 0")
-  expect outcome.exit_code == 2 and outcome.stdout == ""
-  expect outcome.stderr.starts_with("textpos: list, edit {number}: ")
-  expect outcome.stderr.contains("past the end of its line")
+  expect_json_carried(text, script, edits_in_option(how), how)
+}
+
+test "with no --edits-in, JSON edits are right whether or not the editor hides a byte order mark" (
+  first_line: FewPieces,
+  rest: ShortText,
+  edits: DrawnBatches,
+  drawn: Carrying,
+) with scenarios {
+  text = "{each("\u{feff}", "")}{text_of(first_line)}\n{text_of(rest)}"
+  has_bom = text.starts_with("\u{feff}")
+  editor =
+    Convention.parse(if has_bom { each("line:utf16", "line:utf16,bom=0") } else { "line:utf16" })
+  var script = Script { text, form: :json }
+  for batch in edits { script.add_batch(batch, editor, has_separators: false) }
+
+  written = script.written.flat_map(batch => batch)
+  if has_bom and written.first_where(excerpt => excerpt.place.start.line == 0) is some(doubtful) {
+    expect_json_refused(text, script, "", doubtful.number, "Give --edits-in")
+  } else {
+    expect_json_carried(text, script, "", drawn)
+  }
 }
 
 test "a batch is refused just if it has an overlap, and the edits that are named do overlap" (
