@@ -59,6 +59,8 @@ Its places are `line:utf16` unless you pass `--edits-in`, whatever `--from` says
 
 A JSON edit that starts or ends between a CR and its LF, in the text before its batch, is past the end of its line. That stops the run with exit code 2, whatever `--edits-in` says. Other edits, and the places that you ask about, may be there.
 
+The edits can't show whether a byte order mark was counted. So if the file starts with one, and any JSON edit in any batch starts on line 0, the run stops with exit code 2 unless you pass `--edits-in`. Give `line:utf16,bom=0` if your editor hides the mark, and `line:utf16` if it counts it.
+
 ## Detect a convention
 
     $ cat samples.txt

@@ -1,18 +1,32 @@
 // Reads edits in the Language Server Protocol's form: an array of them, or an array of such arrays.
 import json { Node }
 import ./convention { Convention, Numbering }
-import ./counting { Counting }
+import ./counting { Counting, Document, byte_order_mark }
 import ./edit_lists { BadEdit }
 import ./excerpts { Excerpt }
 import ./places { Place, Position }
 
-pub const protocol_convention = Convention {
+const protocol_convention = Convention {
   counting: Counting { unit: :utf16, by_line: true },
   numbering: Numbering {},
 }
 
 // A fault that belongs to no one edit.
 pub data BadJson { reason: Text }
+
+// How the edits are counted if the user doesn't say. Some editors hide a byte order mark and others
+// count it, which matters only on the first line.
+pub fn assumed_convention(document: Document, batches: [List<Excerpt>]) -> Convention {
+  if document.chars.first() != byte_order_mark { return protocol_convention }
+  for batch in batches {
+    doubtful = batch.first_where(excerpt => excerpt.place.start.line == 0) else continue
+    doubt = "it's on line 0, and can't show whether the file's byte order mark was counted"
+    advice = "Give --edits-in line:utf16, or line:utf16,bom=0 if your editor hides the mark"
+    fail BadEdit { number: doubtful.number, reason: "{doubt}. {advice}" }
+  }
+
+  protocol_convention
+}
 
 pub fn parse(source: Str) -> List<List<Excerpt>> {
   // Repeated names are refused later, when the message can say which edit has them.

@@ -11,7 +11,7 @@ import ./counting { Document, Tabs }
 import ./edit_lists { BadEdit, EditList, Form }
 import ./entries { BadEntry }
 import ./excerpts { Excerpt }
-import ./json_edits { BadJson, protocol_convention }
+import ./json_edits { BadJson, assumed_convention }
 import ./places { Place, place_forms }
 import ./report { Report }
 import ./widths { Widths }
@@ -28,6 +28,7 @@ import ./widths { Widths }
 // EDITS has a place and its new text on each line, as in 3:5-3:9 word or 3:5 "a JSON string".
 // SAMPLES has the same form, with a place that a tool reported and the word that it should cover.
 // EDITS may also be a JSON array of the Language Server Protocol's edits, or of arrays of them.
+// If FILE starts with a byte order mark, a JSON edit that starts on line 0 needs --edits-in.
 type Command =
   // convert places to another convention
   | convert(file: cli.File, places: List<Text>, ConvertOptions)
@@ -146,14 +147,20 @@ fn run_convert_from_samples(
 
 fn run_carry(file: cli.File, edits: cli.File, places: [Text], options: CarryOptions) -> Report {
   source = read_convention("--from", options.source, options.widths)
-  edits_in = options.edits_in.map(name => read_convention("--edits-in", name, options.widths))
+  given = options.edits_in.map(name => read_convention("--edits-in", name, options.widths))
   target = read_convention("--to", options.target else options.source, options.widths)
   document = read_document(file, options.widths)
   edit_list = read_edits(edits, options.batches)
   wanted = read_places(places)
 
-  usual = if edit_list.form == :json { protocol_convention } else { source }
-  how = Carrying { source, edits_in: edits_in else usual, target, side: options.side }
+  edits_in = given else match edit_list.form {
+    :lines => source
+    :json => assumed_convention(document, edit_list.batches) catch bad {
+      fail bad_edit(edits.text(), :json, bad)
+    }
+  }
+
+  how = Carrying { source, edits_in, target, side: options.side }
   commands.carry_all(document, how, edit_list, wanted) catch e {
     fail match e {
       BadEdit(bad) => bad_edit(edits.text(), edit_list.form, bad)
