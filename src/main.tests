@@ -660,3 +660,31 @@ test "fixed tabs aren't taken for tab stops" with scenarios {
       == "line:byte,tabs=4\nline:utf16,tabs=4\nline:char,tabs=4\n"
   })
 }
+
+test "a second table of widths or file of samples is refused, even if it's the same"
+    with scenarios {
+  with_tool(() => {
+    write_file("few", "1F600 2\n")
+    write_file("more", "8A9E 2\n")
+    command = "convert lf --from byte --to line:column --widths few 12"
+    expect run_command(command) == answered("12\t0:16\n")
+    expect run_command("{command} --widths {each("more", "few")}")
+      == refused("--widths can only be given once")
+
+    write_file("second", "0:1-0:5 café\n0:9-0:12 end\n")
+    options = "--from-samples {each("second", "samples")} --to byte 0:9"
+    expect convert_by("lf", "0:8-0:11 end\n", options)
+      == refused("--from-samples can only be given once")
+  })
+}
+
+test "other options repeat, and a file may have an option's name" with scenarios {
+  with_tool(() => {
+    expect run_command("convert lf --from char --from byte --to utf16 --to char 12")
+      == answered("12\t8\n")
+
+    write_file("--widths", widths_table)
+    expect run_command("convert --widths=--widths --from byte --to char -- --widths 1")
+      == answered("1\t1\n")
+  })
+}
