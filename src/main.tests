@@ -688,3 +688,25 @@ test "other options repeat, and a file may have an option's name" with scenarios
       == answered("1\t1\n")
   })
 }
+
+// This goes by the help, so it also covers any such option that's added later.
+test "no option that names a file can be given twice, however it's written" with scenarios {
+  with_tool(() => {
+    write_file("samples", utf16_samples)
+    command = each(
+      "carry lf empty 0 --from byte",
+      "convert lf 0 --from byte --to char",
+      "convert lf 0:0 --from-samples samples --to char",
+      "detect lf samples",
+    )
+
+    help = run_command("{command.cut(' ').0} --help").stdout
+    row = each(help.lines().filter(line => line.contains(" FILE  ") or line.contains(" SAMPLES  ")))
+    expect not row.contains("can be repeated")
+
+    option = row.trim().cut(' ').0
+    first = "{option}{each(" ", "=")}{each("missing", "widths", "samples")}"
+    second = "{option}{each(" ", "=")}{each("widths", "samples")}"
+    expect run_command("{command} {first} {second}") == refused("{option} can only be given once")
+  })
+}
