@@ -16,6 +16,7 @@
 10. Every place gets one line, in the order that I gave them, unless the whole run is refused.
 11. A range is answered from samples only if one of them is a range.
 12. A JSON edit never starts or ends inside a CR LF. It's refused, and never moved to fit.
+13. No file of samples or widths that I give is silently ignored.
 
 ## Other rules that a user would notice
 - A character is a code point. So the places between a letter and its combining accent, and between CR and LF, are character boundaries.

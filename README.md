@@ -112,6 +112,8 @@ So the Language Server Protocol's default is `line:utf16`, and a Python string i
 
 Columns need `--widths FILE`. Each line has a hexadecimal code point or range and a width, as in `0300..036F 0`. Other characters are one column wide. In every list, blank lines and lines that start with `#` are skipped.
 
+Giving `--widths` or `--from-samples` twice, even with the same file, is refused with exit code 2. To use two tables or two lists of samples, put them in one file.
+
 ## Exit codes
 
 0 means that every place was answered without trouble, or that `detect` found a convention. 1 means that a place had trouble, or that `detect` found none. 2 is for input that can't be used, such as samples for `convert` that nothing fits, and 3 for lost output. A closed pipe, as after `| head`, ends it quietly with 141.

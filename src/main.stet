@@ -105,10 +105,23 @@ fn main() -> u8 {
 }
 
 fn run(command: Command) -> Report {
+  refuse_repeated_files()
   match command {
     :convert(file, places, options) => run_convert(file, places, options)
     :carry(file, edits, places, options) => run_carry(file, edits, places, options)
     :detect(file, samples, options) => run_detect(file, samples, options)
+  }
+}
+
+// cli.read keeps only the last of a repeated option, and the help would call a List repeatable. It
+// takes no separate value that looks like an option, so each of these names before -- is one.
+fn refuse_repeated_files() {
+  arguments = Env.args()
+  options = arguments[..arguments.find_where(argument => argument == "--") else arguments.size]
+  for name in ["--from-samples", "--widths"] {
+    if options.count(option => option.cut('=').0 == name) > 1 {
+      fail BadInput { message: "{name} can only be given once" }
+    }
   }
 }
 
