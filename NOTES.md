@@ -1,7 +1,7 @@
 # Notes
 
 ## Open questions about the spec
-- **What should `convert --from-samples` do when several conventions fit?** Choosing one would break rule 5. So we name them all, answer each place that they agree on, and give the others `-` and `ambiguous`, with exit code 1. We don't refuse the run, since in some files, such as one in ASCII, no sample can tell them apart.
+None.
 
 ## Rules that must always hold
 1. A position inside a character, or outside its line or the file, is reported. It's never moved to a nearby place.
@@ -34,8 +34,9 @@
 - A batch's invalid places are reported before its overlaps. Of several overlaps, the first in the text is named.
 - Whitespace around `---` is ignored, as on any line of a list.
 - In JSON, `line` and `character` are whole numbers with no fraction or exponent, so `1.0` is refused. So is an array that mixes edits with batches. A syntax error is named by its byte, and not by an edit.
-- Half of a surrogate pair or a repeated name, anywhere in a JSON edit, stops the run, even in a field that's ignored.
+- Half of a surrogate pair or a repeated name, anywhere in a JSON edit, stops the run, even in a field that's ignored. The limit is that a repeated name may pass in an object that's nested more than 100 deep, counting the list's own arrays. It moves no place.
 - JSON places have lines, so an `--edits-in` for them needs `line:`. One that's past the end of its line is refused, though the protocol would move it back.
+- Only the file as it's given decides whether JSON edits need `--edits-in` for a byte order mark. One that an earlier batch brings to the start is counted as a character.
 - The text of an edit or a sample is taken as written, and its line endings aren't changed to match the file's. Bare text loses the whitespace around it.
 - A position at either edge of replaced text stays at that edge. An empty range moves as a position does. The start and the end of the file count as its neighbors.
 - Text that's inserted between a position and its neighbor parts them, as removing the neighbor does.

@@ -118,9 +118,24 @@ Giving `--widths` or `--from-samples` twice, even with the same file, is refused
 
 0 means that every place was answered without trouble, or that `detect` found a convention. 1 means that a place had trouble, or that `detect` found none. 2 is for input that can't be used, such as samples for `convert` that nothing fits, and 3 for lost output. A closed pipe, as after `| head`, ends it quietly with 141.
 
+## Limits
+
+**What the search can miss.** In these cases, a name from `detect` or an answer from samples can be wrong for your tool, even with exit code 0.
+- Your tool counts columns, as gcc does, and you gave no `--widths`. Only standard error says that they weren't tried.
+- Its tab setting wasn't tried. Sizes other than 1, 2, 4 and 8 are tried only if `--tabs` lists them, and giving `--tabs` drops the usual six settings.
+- It has inclusive ends, no sample is a range, and you copy a name from `detect` to read ranges with. `--from-samples` doesn't answer those.
+- It uses `line:` with `crlf=1`, and no sample's text ends with a CR or an LF. That affects only the places just after a CR or an LF.
+
+**What's taken as written.** These can also give a place that you didn't mean, with exit code 0.
+- A sample that starts with `"` is read as a JSON string, as an edit's text is. So write the string literal `"abc"` as `"\"abc\""`, or it loses its quotes and can fit the wrong convention.
+- A `#` after an edit's bare text is part of that text, and not a comment.
+- A column that's shared by zero-width characters means the place after them. So a range or an edit in columns takes in a zero-width space that follows it.
+- An emoji that's joined from several is as wide as their sum, though an editor may draw it as one.
+- A CR by itself ends no line, though it does in the Language Server Protocol.
+
 ## What's proved and what's tested
 
-These are proved for every text and convention, against the definitions in src/meaning.stet and src/journey.stet, and at the ends of src/counting.stet, src/batches.stet, src/candidates.stet and src/readings.stet.
+These are proved for every text and convention, against the definitions in src/meaning.stet and src/journey.stet, and at the ends of src/counting.stet, src/batches.stet, src/candidates.stet, src/readings.stet and src/commands.stet.
 
 **Converting**
 - An answer names the same place as the position or range that was given, so one inside a character is never moved.
@@ -137,22 +152,17 @@ These are proved for every text and convention, against the definitions in src/m
 
 **Detecting**
 - A convention is named just when it's tried and explains every sample.
-- If your tool's convention explains every sample, it's named, though without any option that can't show in this file and these samples. That name writes this file's places as your tool does. The exceptions are under *What the search can miss*, below.
+- If your tool's convention explains every sample, it's named, though without any option that can't show in this file and these samples. That name writes this file's places as your tool does. The exceptions are under *What the search can miss*, above.
 
 **Converting from samples**
 - The run is refused just when `detect` would name no convention.
 - An answer names the same place as the one that was given, in every convention that `detect` would name. Unless it's marked inexact, it's read back as that place.
 - The same goes for your tool's own convention, if it explains every sample, whatever options they don't show. The exceptions are under *What the search can miss*.
-- A range is answered only if a sample is a range. Any other place goes unanswered only if a convention that `detect` would name can't convert it, or two of them give different answers.
-
-**What the search can miss.** In these cases, a name from `detect` or an answer from samples can be wrong for your tool, even with exit code 0.
-- Your tool counts columns, and you gave no `--widths`.
-- Its tab setting wasn't tried. Sizes other than 1, 2, 4 and 8 are tried only if `--tabs` lists them, and giving `--tabs` drops the usual six settings.
-- It has inclusive ends, no sample is a range, and you copy a name from `detect` to read ranges with. `--from-samples` doesn't answer those.
-- It uses `line:` with `crlf=1`, and no sample's text ends with a CR or an LF. That affects only the places just after a CR or an LF.
+- A range is answered only if a sample is a range. Apart from that, a place goes unanswered only if a convention that `detect` would name can't convert it, or two of them give different answers.
 
 **Only tested.** The proofs start once the inputs have been read, and stop before the answers are printed. They leave out:
 - Reading the file, the command line, conventions, places, edits (JSON and `---` included), samples and the table of widths, and passing on options such as `--tabs`. The proofs take each character's width as given.
+- Which tab settings are tried without `--tabs`, that a second `--widths` or `--from-samples` is refused, and that JSON edits on the line of a byte order mark are refused without `--edits-in`.
 - That reordering a batch leaves the same final text, and so the same answers in lines and other units.
 - That each place gets one line, in order, and that the commands refuse no more places or batches than the rules above do.
 - That an answer from samples is marked inexact only if it is in one of the conventions.
