@@ -1,9 +1,7 @@
 // Lists the conventions that are worth trying on a text. An option that can't make a difference
 // there is left out, or it would only repeat each answer.
 import ./convention { Convention, End, Numbering, usual_tabs }
-import ./counting {
-  Counting, Document, Tabs, Unit, byte_order_mark, is_preferred, line_at, offset_at,
-}
+import ./counting { Counting, Document, Tabs, Unit, byte_order_mark, line_at, offset_at }
 import ./excerpts { Excerpt }
 import ./locator { Span }
 import ./meaning { last_counted, names, names_end, reads_as, splits_crlf }
@@ -254,28 +252,7 @@ pub proof fn plain_form_reads_alike(
     if span.fits(document.chars.size) {
       plain_form_writes_alike(document, search, convention, span.start)
       plain_form_writes_alike(document, search, convention, span.end else span.start)
-      plain_counting_prefers_alike(document, search, convention.counting, span.start)
-      plain_counting_prefers_alike(document, search, convention.counting, span.end else span.start)
     }
-  }
-}
-
-proof fn plain_counting_prefers_alike(
-  document: Document,
-  search: Search,
-  counting: Counting,
-  boundary: Int,
-) {
-  require 0 <= boundary <= document.chars.size and not overlooks_crlf(search, counting)
-
-  spec plain = plain_counting(document, search, counting)
-  claim is_preferred(document, plain, boundary) == is_preferred(document, counting, boundary)
-
-  prove every other in 0..=document.chars.size {
-    line_at(document, plain, other) == line_at(document, counting, other)
-      and offset_at(document, plain, other) == offset_at(document, counting, other)
-  } by {
-    plain_counting_counts_alike(document, search, counting, other)
   }
 }
 
