@@ -1,4 +1,4 @@
-import ./texts { document_of }
+import ./testing/texts { document_of }
 
 fn tried_names(text: Str, search: Search) -> List<Text> {
   list(document_of(text), search).map(found => found.name())

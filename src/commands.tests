@@ -4,10 +4,10 @@ import json
 import sim
 import server/scenarios { CommandResult, run_command }
 import ./main as program
-import ./model { Model, ShortText, all_spans, nameable, summarize }
-import ./pins
+import ./testing/model { Model, ShortText, all_spans, nameable, summarize }
+import ./testing/pins
 import ./places { Position }
-import ./texts { Piece, text_of, widths_table }
+import ./testing/texts { Piece, text_of, widths_table }
 
 // The command can read the files `text` and `list`.
 fn run_on(text: Str, list: Str, command: Str, places: [Place] = []) -> CommandResult {

@@ -1,5 +1,5 @@
 import ./convention { Convention }
-import ./texts { Piece, document_of, text_of }
+import ./testing/texts { Piece, document_of, text_of }
 
 test "bytes, sixteen-bit units and characters convert back at every boundary" (
   pieces: List<Piece>,

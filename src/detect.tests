@@ -1,5 +1,5 @@
 import ./excerpts
-import ./texts { document_of }
+import ./testing/texts { document_of }
 
 fn conventions(listed: Str) -> List<Convention> {
   listed.words().map(name => Convention.parse(name))

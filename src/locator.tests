@@ -1,4 +1,4 @@
-import ./texts { Piece, document_of, text_of }
+import ./testing/texts { Piece, document_of, text_of }
 
 fn write(text: Str, name: Str, start: Int, end: Int?) -> Text {
   document = document_of(text)

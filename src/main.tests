@@ -1,7 +1,7 @@
 // These tests run the real main on a simulated machine.
 import json
 import server/scenarios { CommandResult, run_command, start_command, write_file }
-import ./texts { widths_table }
+import ./testing/texts { widths_table }
 
 fn with_tool(scene: fn()) {
   files = [

@@ -1,4 +1,4 @@
-import ./texts { document_of }
+import ./testing/texts { document_of }
 
 fn readings_of(text: Str, sources: [Str], target: Str, place: Str) -> Readings {
   conventions = sources.map(name => Convention.parse(name))

@@ -1,4 +1,4 @@
-import ./texts { Piece, document_of, model_mark, text_of }
+import ./testing/texts { Piece, document_of, model_mark, text_of }
 
 fn find(text: Str, counting: Counting, line: Int, offset: Int) -> Int {
   document = document_of(text)

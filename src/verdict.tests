@@ -1,8 +1,8 @@
 import ./candidates { common_tabs }
 import ./commands { detect_all }
 import ./locator { Span }
-import ./model { Model }
-import ./texts { document_of }
+import ./testing/model { Model }
+import ./testing/texts { document_of }
 
 const text = "a\tb\r\n\tcéd😀e語f\r\ng"
 

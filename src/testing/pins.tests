@@ -1,7 +1,7 @@
 // A model of carrying that does no arithmetic on places. It sticks a pin in the text at each end of
 // a place, edits around the pins, and looks at what's between and beside them.
-import ./changes { Change, Fate, Side }
-import ./locator { Span }
+import ../changes { Change, Fate, Side }
+import ../locator { Span }
 
 type Item = original(Int) | inserted | start_pin | end_pin
 

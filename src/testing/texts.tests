@@ -1,6 +1,6 @@
 // Awkward texts for the tests, and a slow model of how to count through them.
-import ./counting { Counting, Document, Mark }
-import ./widths { Widths }
+import ../counting { Counting, Document, Mark }
+import ../widths { Widths }
 
 pub const widths_table = "0300..036F 0\nFEFF 0\n4E00..9FFF 2\n1F600..1F64F 2\n"
 

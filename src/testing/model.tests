@@ -1,8 +1,8 @@
 // A slow model of how places are written and read, which tries every boundary.
-import ./convention { Convention }
-import ./counting { Mark }
-import ./locator { Span }
-import ./places { Place, Position }
+import ../convention { Convention }
+import ../counting { Mark }
+import ../locator { Span }
+import ../places { Place, Position }
 import ./texts { Piece, model_mark }
 
 pub type ShortText = List<Piece> where it.size <= 10
