@@ -7,6 +7,7 @@ import ./main as program
 import ./testing/model { Model, ShortText, all_spans, nameable, summarize }
 import ./testing/pins
 import ./places { Position }
+import ./testing/runs { json_edit }
 import ./testing/texts { Piece, text_of, widths_table }
 
 // The command can read the files `text` and `list`.
@@ -150,19 +151,12 @@ fn excerpt_line(place: Place, chars: [Char]) -> Text { "{place} {json.quote(join
 fn joined(chars: [Char]) -> Text { chars.map(char => "{char}").join("") }
 
 fn Script.json(self) -> Text {
-  batches = @written.map(batch => "[{batch.map(json_edit).join(",")}]")
+  batches = @written.map(batch => {
+    edits = batch.map(excerpt => json_edit("{excerpt.place}", joined(excerpt.chars)))
+    "[{edits.join(",")}]"
+  })
+
   "[{batches.join(",")}]"
-}
-
-fn json_edit(excerpt: Excerpt) -> Text {
-  end = excerpt.place.end else panic("a JSON edit has a range")
-  var range = json.object()
-  for (name, position) in [("start", excerpt.place.start), ("end", end)] {
-    line = position.line else panic("a JSON edit has lines")
-    range = range.object(name, json.object().put("line", line).put("character", position.offset))
-  }
-
-  json.object().object("range", range).put("newText", joined(excerpt.chars)).finish()
 }
 
 fn edits_in_option(drawn: Carrying) -> Text { "--edits-in {nameable(drawn.edits_in).name()}" }

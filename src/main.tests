@@ -1,24 +1,10 @@
 // These tests run the real main on a simulated machine.
-import json
 import server/scenarios { CommandResult, run_command, start_command, write_file }
+import ./testing/runs {
+  answered, carry_through, convert_by, crlf_text, detect_from, json_edit, lf_text, refused,
+  troubled, utf16_samples, with_tool,
+}
 import ./testing/texts { widths_table }
-
-fn with_tool(scene: fn()) {
-  files = [
-    ("lf", "\tcafé 😀 end\nsecond 語 line\n"),
-    ("crlf", "\u{feff}ab\r\ne\u{301}x\r\n"),
-    ("empty", ""),
-    ("widths", widths_table),
-  ]
-  scenarios.run(main, autostart: false, files: files.map(x => (x.0, x.1.bytes)), scene)
-}
-
-fn answered(stdout: Str) -> CommandResult { CommandResult { stdout } }
-fn troubled(stdout: Str) -> CommandResult { CommandResult { exit_code: 1, stdout } }
-
-fn refused(message: Str) -> CommandResult {
-  CommandResult { exit_code: 2, stderr: "textpos: {message}\n" }
-}
 
 test "convert gives a place in each unit" with scenarios {
   with_tool(() => {
@@ -136,22 +122,22 @@ test "input that can't be used is refused before anything is printed" with scena
 
 test "carry reads each edit in the text that the ones before it left" with scenarios {
   with_tool(() => {
-    write_file("edits", "0:0 " + `"😀\n"` + "\n1:1-1:5 tea\n")
-    expect run_command("carry lf edits --from line:utf16 0:9-0:12 1:7")
+    edits = "0:0 " + `"😀\n"` + "\n1:1-1:5 tea\n"
+    expect carry_through(lf_text, edits, "--from line:utf16 0:9-0:12 1:7")
       == answered("0:9-0:12\t1:8-1:11\n1:7\t2:7\n")
-    expect run_command("carry lf edits --from byte --edits-in line:utf16 --to char 12-15")
+    expect carry_through(lf_text, edits, "--from byte --edits-in line:utf16 --to char 12-15")
       == answered("12-15\t9-12\n")
-    expect run_command("carry lf edits --from line:utf16 0:0") == answered("0:0\t1:0\n")
-    expect run_command("carry lf edits --from line:utf16 --side before 0:0")
+    expect carry_through(lf_text, edits, "--from line:utf16 0:0") == answered("0:0\t1:0\n")
+    expect carry_through(lf_text, edits, "--from line:utf16 --side before 0:0")
       == answered("0:0\t0:0\n")
-    expect run_command("carry lf empty --from byte 6") == answered("6\t6\n")
+    expect carry_through(lf_text, "", "--from byte 6") == answered("6\t6\n")
   })
 }
 
 test "carry reports places that an edit lost or changed" with scenarios {
   with_tool(() => {
-    write_file("edits", "# Rename it.\n1-5 tea\n")
-    expect run_command("carry lf edits --from utf16 3 1-5 7") == troubled("""
+    edits = "# Rename it.\n1-5 tea\n"
+    expect carry_through(lf_text, edits, "--from utf16 3 1-5 7") == troubled("""
       3\t-\tlost: the edit on line 2 replaced the text around it
       1-5\t1-4\tchanged: the edit on line 2 altered its text
       7\t-\t7 is inside U+1F600, between 6 and 8
@@ -163,8 +149,8 @@ test "carry reports places that an edit lost or changed" with scenarios {
 test "carry reports a position whose neighbors were replaced one at a time" with scenarios {
   with_tool(() => {
     changed = "changed: the edit on line 2 and an earlier one altered both of its sides"
-    write_file("edits", "1-3 t\n2-4 ea\n")
-    expect run_command("carry lf edits --from char 1 3 3-3 5")
+    edits = "1-3 t\n2-4 ea\n"
+    expect carry_through(lf_text, edits, "--from char 1 3 3-3 5")
       == troubled("1\t1\n3\t2\t{changed}\n3-3\t2-2\t{changed}\n5\t4\n")
   })
 }
@@ -172,57 +158,51 @@ test "carry reports a position whose neighbors were replaced one at a time" with
 test "carry says that a range was changed, even if what's left has no name" with scenarios {
   with_tool(() => {
     reason = "nothing is counted before the range's end, so it can't be written as inclusive"
-    write_file("edits", `0-4 ""`)
-    expect run_command("carry lf edits --from char,end=last-char 0-4")
+    edits = `0-4 ""`
+    expect carry_through(lf_text, edits, "--from char,end=last-char 0-4")
       == troubled("0-4\t-\tchanged: the edit on line 1 altered its text; {reason}\n")
   })
 }
 
 test "carry follows an edit that changes a line ending" with scenarios {
   with_tool(() => {
-    write_file("edits", `0:3-0:4 ""` + "\n" + `1:3-2:0 ""`)
-    expect run_command("carry crlf edits --from line:char --to char 0:4 1:2 2:0")
+    edits = `0:3-0:4 ""` + "\n" + `1:3-2:0 ""`
+    expect carry_through(crlf_text, edits, "--from line:char --to char 0:4 1:2 2:0")
       == answered("0:4\t3\n1:2\t6\n2:0\t7\n")
   })
 }
 
 test "carry counts tab stops and wide characters afresh after an edit" with scenarios {
   with_tool(() => {
-    write_file("edits", "0:0 語語a\n")
-    command = "carry lf edits --widths widths 0:4-0:8 0:12 --from line:column,tabs="
-    expect run_command("{command}4") == answered("0:4-0:8\t0:8-0:12\n0:12\t0:16\n")
-    expect run_command("{command}fixed-4") == answered("0:4-0:8\t0:9-0:13\n0:12\t0:17\n")
+    edits = "0:0 語語a\n"
+    options = "--widths widths 0:4-0:8 0:12 --from line:column,tabs="
+    expect carry_through(lf_text, edits, "{options}4")
+      == answered("0:4-0:8\t0:8-0:12\n0:12\t0:16\n")
+    expect carry_through(lf_text, edits, "{options}fixed-4")
+      == answered("0:4-0:8\t0:9-0:13\n0:12\t0:17\n")
   })
 }
 
 test "carry counts a CR or a byte order mark once an edit makes it ordinary" with scenarios {
   with_tool(() => {
-    command = "carry crlf edits --edits-in char --from char,crlf=1,bom=0,end=last-char 5-5"
-    write_file("edits", "2 x\n")
-    expect run_command(command) == answered("5-5\t6-6\n")
-    write_file("edits", each("0 x\n", "4 x\n"))
-    expect run_command(command) == answered("5-5\t7-7\n")
+    options = "--edits-in char --from char,crlf=1,bom=0,end=last-char 5-5"
+    expect carry_through(crlf_text, "2 x\n", options) == answered("5-5\t6-6\n")
+    expect carry_through(crlf_text, each("0 x\n", "4 x\n"), options) == answered("5-5\t7-7\n")
   })
 }
 
 test "an edit that splits a character stops the run" with scenarios {
   with_tool(() => {
-    write_file("edits", "0 x\n8-9 y\n")
-    expect run_command("carry lf edits --from utf16 0")
+    edits = "0 x\n8-9 y\n"
+    expect carry_through(lf_text, edits, "--from utf16 0")
       == refused("edits, line 2: 8 is inside U+1F600, between 7 and 9")
   })
-}
-
-fn carry(text: Str, edits: Str, options: Str, input: Str = "") -> CommandResult {
-  write_file("text", text)
-  write_file("edits", edits)
-  run_command("carry text edits {options}", input: input)
 }
 
 test "carry reads all of a batch's edits in the text before it" with scenarios {
   with_tool(() => {
     options = "--batches --from line:utf16 0:3-0:4 0:9-0:12 0:7"
-    expect carry("foo(foo, bar)\n", "0:0-0:3 value\n0:4-0:7 value\n", options)
+    expect carry_through("foo(foo, bar)\n", "0:0-0:3 value\n0:4-0:7 value\n", options)
       == answered("0:3-0:4\t0:5-0:6\n0:9-0:12\t0:13-0:16\n0:7\t0:11\n")
   })
 }
@@ -230,7 +210,7 @@ test "carry reads all of a batch's edits in the text before it" with scenarios {
 test "carry orders a batch's new texts, and blames its edits in that order" with scenarios {
   with_tool(() => {
     options = "--batches --from char --to line:char --side before 3-4 1-2 2-3 2"
-    expect carry("abcd\n", "2-3 XYZ\n2 \"\\n\"\n2-2 QQ\n1-2 B\n", options) == troubled("""
+    expect carry_through("abcd\n", "2-3 XYZ\n2 \"\\n\"\n2-2 QQ\n1-2 B\n", options) == troubled("""
       3-4\t1:5-1:6
       1-2\t0:1-0:2\tchanged: the edit on line 4 altered its text
       2-3\t1:2-1:5\tchanged: the edit on line 1 altered its text
@@ -242,7 +222,7 @@ test "carry orders a batch's new texts, and blames its edits in that order" with
 
 test "carry keeps the edges of a batch's deleted text apart" with scenarios {
   with_tool(() => {
-    expect carry("abcdef", "3 XXXX\n1-3 \"\"\n", "--batches --from char 1 3 3-5 0-4 2")
+    expect carry_through("abcdef", "3 XXXX\n1-3 \"\"\n", "--batches --from char 1 3 3-5 0-4 2")
       == troubled("""
         1\t1
         3\t5
@@ -258,7 +238,7 @@ test "carry reads each batch in the text that the ones before it left" with scen
   with_tool(() => {
     edits = "0:0-0:4 \"  \"\n0:8-0:10 y\n---\n---\n# then a rename\n0:2-0:3 total\n0:7 \" + 1\"\n"
     options = "--batches --from line:column,tabs=4 --widths widths 0:6-0:7 0:10-0:11 0:4-0:5 0:9"
-    expect carry("\tx = 語;\n", edits, options) == troubled("""
+    expect carry_through("\tx = 語;\n", edits, options) == troubled("""
       0:6-0:7\t0:8-0:9
       0:10-0:11\t0:15-0:16
       0:4-0:5\t0:2-0:7\tchanged: the edit on line 6 altered its text
@@ -271,40 +251,32 @@ test "carry reads each batch in the text that the ones before it left" with scen
 test "an overlap or an invalid place in any batch stops the run" with scenarios {
   with_tool(() => {
     options = "--batches --from line:utf16 0:0"
-    expect carry("abcdef\n", "0:1-0:4 X\n0:4-0:5 Y\n0:2 Z\n", options)
+    expect carry_through("abcdef\n", "0:1-0:4 X\n0:4-0:5 Y\n0:2 Z\n", options)
       == refused("edits: the edit on line 1 and the edit on line 3 overlap")
-    expect carry("ab\n", "0:0 X\n---\n0:1-0:3 Y\n0:0-0:2 Z\n", options)
+    expect carry_through("ab\n", "0:0 X\n---\n0:1-0:3 Y\n0:0-0:2 Z\n", options)
       == refused("edits: the edit on line 4 and the edit on line 3 overlap")
-    expect carry("ab\n", "0:0 X\n0:3 Y\n", options)
+    expect carry_through("ab\n", "0:0 X\n0:3 Y\n", options)
       == refused("edits, line 2: 0:3 is past the end of its line, at 0:2")
   })
 }
 
-// `range` has the start's line and character, and then the end's.
-fn json_edit(range: [Int; 4], text: Str) -> Text {
-  start = json.object().put("line", range[0]).put("character", range[1])
-  end = json.object().put("line", range[2]).put("character", range[3])
-  both = json.object().object("start", start).object("end", end)
-  json.object().object("range", both).put("newText", text).finish()
-}
-
 test "carry reads a JSON array as one batch in line:utf16, whatever --from says" with scenarios {
   with_tool(() => {
-    annotated = json_edit([0, 8, 0, 11], "né").replace(`"né"`, `"né", "annotationId": "rename"`)
-    others = "{json_edit([0, 0, 0, 3], "né")},\n {json_edit([0, 0, 0, 0], "use x;\r\n")}"
+    annotated = json_edit("0:8-0:11", "né").replace(`"né"`, `"né", "annotationId": "rename"`)
+    others = "{json_edit("0:0-0:3", "né")},\n {json_edit("0:0-0:0", "use x;\r\n")}"
     edits = "\n [\n {annotated},\n {others}\n]\n"
     options = "--from byte --to line:utf16 {each("", "--batches")}"
-    expect carry("a😀 = f(a😀);\r\nend\r\n", edits, options, input: "8-9\n15-17\n19-22\n")
+    expect carry_through("a😀 = f(a😀);\r\nend\r\n", edits, options, input: "8-9\n15-17\n19-22\n")
       == answered("8-9\t1:5-1:6\n15-17\t1:9-1:11\n19-22\t2:0-2:3\n")
   })
 }
 
 test "carry reads JSON batches as --edits-in says, and counts edits through them" with scenarios {
   with_tool(() => {
-    first = "[{json_edit([0, 3, 0, 6], "1")}, {json_edit([1, 0, 1, 0], "2 ")}]"
-    last = "[{json_edit([1, 2, 1, 7], "3")}, {json_edit([0, 0, 0, 2], "")}]"
+    first = "[{json_edit("0:3-0:6", "1")}, {json_edit("1:0-1:0", "2 ")}]"
+    last = "[{json_edit("1:2-1:7", "3")}, {json_edit("0:0-0:2", "")}]"
     options = "--from line@1:char@1 --edits-in line:byte 1:7-1:10 1:3-1:6 2:3"
-    expect carry("é one two\nthree\n", "[{first}, [], {last}]", options) == troubled("""
+    expect carry_through("é one two\nthree\n", "[{first}, [], {last}]", options) == troubled("""
       1:7-1:10\t1:4-1:7
       1:3-1:6\t1:2-1:3\tchanged: edit 1 altered its text
       2:3\t-\tlost: edit 3 replaced the text around it
@@ -316,22 +288,25 @@ test "carry reads JSON batches as --edits-in says, and counts edits through them
 test "faulty JSON stops the run, and names the edit where there is one" with scenarios {
   with_tool(() => {
     (second, message) = each(
-      (json_edit([0, 2, 0, 3], "d"), ", edit 2: 0:2 is inside U+1F600, between 0:1 and 0:3"),
-      (json_edit([0, 4, 0, 5], "d"), ", edit 2: 0:5 is past the end of its line, at 0:4"),
-      (json_edit([0, 4, 0, 3], "d"), ", edit 2: the range ends before it starts"),
-      (json_edit([0, 0, 1, 0], "d"), ": edit 1 and edit 2 overlap"),
+      (json_edit("0:2-0:3", "d"), ", edit 2: 0:2 is inside U+1F600, between 0:1 and 0:3"),
+      (json_edit("0:4-0:5", "d"), ", edit 2: 0:5 is past the end of its line, at 0:4"),
+      (json_edit("0:4-0:3", "d"), ", edit 2: the range ends before it starts"),
+      (json_edit("0:0-1:0", "d"), ": edit 1 and edit 2 overlap"),
       (`{"newText": ""}`, ", edit 2: expected a whole number, from 0, in range.start.line"),
       ("[", ": must be JSON, but ends too soon"),
     )
 
-    expect carry("a😀b\n", "[{json_edit([0, 0, 0, 1], "c")}, {second}]", "--from line:char 0:0")
-      == refused("edits{message}")
+    expect carry_through(
+      "a😀b\n",
+      "[{json_edit("0:0-0:1", "c")}, {second}]",
+      "--from line:char 0:0",
+    ) == refused("edits{message}")
   })
 }
 
 test "a lone CR ends no line in JSON either" with scenarios {
   with_tool(() => {
-    expect carry("a\rb\nc", "[{json_edit([1, 0, 1, 0], "x")}]", "--from char 2 4")
+    expect carry_through("a\rb\nc", "[{json_edit("1:0-1:0", "x")}]", "--from char 2 4")
       == answered("2\t2\n4\t5\n")
   })
 }
@@ -340,29 +315,33 @@ test "a JSON edit that would cut a CR LF in two stops the run" with scenarios {
   with_tool(() => {
     cut = "is past the end of its line, at 0:3, and would cut a CR LF in two"
     text = "abc\r\ndef\r\n"
-    edits = json_edit(each([0, 0, 0, 4], [0, 4, 1, 0], [0, 4, 0, 4]), each("X", ""))
-    expect carry(text, "[{edits}]", "--from byte 5-8 {each("", "--edits-in line:byte")}")
+    edits = json_edit(each("0:0-0:4", "0:4-1:0", "0:4-0:4"), each("X", ""))
+    expect carry_through(text, "[{edits}]", "--from byte 5-8 {each("", "--edits-in line:byte")}")
       == refused("edits, edit 1: 0:4 {cut}")
 
     inclusive = "--from byte --edits-in line:char,end=last-char 5-8"
-    expect carry(text, "[{json_edit([0, 0, 0, 3], "X")}]", inclusive)
+    expect carry_through(text, "[{json_edit("0:0-0:3", "X")}]", inclusive)
       == refused("edits, edit 1: 0:3 {cut}")
 
     // What counts is the text before the edit's batch.
-    (add_cr, remove_cr) = (json_edit([0, 3, 0, 3], "\r"), json_edit([0, 3, 1, 0], "d\n"))
-    insert = json_edit([0, 4, 0, 4], "X")
-    expect carry("abc\n", "[[{add_cr}], [{insert}]]", "--from byte 0")
+    (add_cr, remove_cr) = (json_edit("0:3-0:3", "\r"), json_edit("0:3-1:0", "d\n"))
+    insert = json_edit("0:4-0:4", "X")
+    expect carry_through("abc\n", "[[{add_cr}], [{insert}]]", "--from byte 0")
       == refused("edits, edit 2: 0:4 {cut}")
-    expect carry(text, "[[{remove_cr}], [{insert}]]", "--from byte 5-8") == answered("5-8\t6-9\n")
+    expect carry_through(text, "[[{remove_cr}], [{insert}]]", "--from byte 5-8")
+      == answered("5-8\t6-9\n")
   })
 }
 
 test "a plain edit, or a place that's asked about, may be inside a CR LF" with scenarios {
   with_tool(() => {
     text = "abc\r\ndef\r\n"
-    expect carry(text, "0:0-0:4 X", "--from byte --edits-in line:utf16 5-8 {each("", "--batches")}")
-      == answered("5-8\t2-5\n")
-    expect carry(text, "[{json_edit([0, 0, 0, 3], "X")}]", "--from byte 5-8 4")
+    expect carry_through(
+      text,
+      "0:0-0:4 X",
+      "--from byte --edits-in line:utf16 5-8 {each("", "--batches")}",
+    ) == answered("5-8\t2-5\n")
+    expect carry_through(text, "[{json_edit("0:0-0:3", "X")}]", "--from byte 5-8 4")
       == answered("5-8\t3-6\n4\t2\n")
   })
 }
@@ -370,15 +349,16 @@ test "a plain edit, or a place that's asked about, may be inside a CR LF" with s
 test "a JSON edit on line 0 needs --edits-in if the file has a byte order mark" with scenarios {
   with_tool(() => {
     text = "\u{feff}a;b\n"
-    (on_first, on_second) = (json_edit([0, 2, 0, 2], "\n"), json_edit([1, 0, 1, 0], "x"))
+    (on_first, on_second) = (json_edit("0:2-0:2", "\n"), json_edit("1:0-1:0", "x"))
     options = "--from line:utf16,bom=0 0:1-0:2"
     (edits, number) = each(("[{on_first}]", 1), ("[[{on_second}], [{on_second}, {on_first}]]", 3))
     doubt = "it's on line 0, and can't show whether the file's byte order mark was counted"
     advice = "Give --edits-in line:utf16, or line:utf16,bom=0 if your editor hides the mark"
-    expect carry(text, edits, options) == refused("edits, edit {number}: {doubt}. {advice}")
-    expect carry(text, edits, "{options} --edits-in line:utf16,bom=0")
+    expect carry_through(text, edits, options) == refused("edits, edit {number}: {doubt}. {advice}")
+    expect carry_through(text, edits, "{options} --edits-in line:utf16,bom=0")
       == answered("0:1-0:2\t0:1-0:2\n")
-    expect carry(text, edits, "{options} --edits-in line:utf16") == answered("0:1-0:2\t1:0-1:1\n")
+    expect carry_through(text, edits, "{options} --edits-in line:utf16")
+      == answered("0:1-0:2\t1:0-1:1\n")
   })
 }
 
@@ -386,59 +366,56 @@ test "other edits need no --edits-in after a byte order mark" with scenarios {
   with_tool(() => {
     text = "\u{feff}a;b\r\ncd\r\nef\r\n"
     source = "--from line:utf16,bom=0"
-    expect carry(text, "[{json_edit([1, 2, 2, 0], " ")}]", "{source} 0:1-0:2 2:0-2:2 0:4")
+    expect carry_through(text, "[{json_edit("1:2-2:0", " ")}]", "{source} 0:1-0:2 2:0-2:2 0:4")
       == answered("0:1-0:2\t0:1-0:2\n2:0-2:2\t1:3-1:5\n0:4\t0:4\n")
-    expect carry(text, each("[]", "0:2 x"), "{source} 0:1-0:2") == answered("0:1-0:2\t0:1-0:2\n")
+    expect carry_through(text, each("[]", "0:2 x"), "{source} 0:1-0:2")
+      == answered("0:1-0:2\t0:1-0:2\n")
   })
-}
-
-fn detect(file: Str, samples: Str, options: Str = "--widths widths") -> CommandResult {
-  write_file("samples", samples)
-  run_command("detect {file} samples {options}")
 }
 
 test "detect names the convention of each kind of tool" with scenarios {
   with_tool(() => {
     // A tab of two makes up for the emoji's second unit, until a sample comes between them.
-    expect detect("lf", "0:9-0:12 end\n1:9-1:13 line").stdout
+    expect detect_from(lf_text, "0:9-0:12 end\n1:9-1:13 line").stdout
       == "line:utf16\nline:char,tabs=2\nline:char,tabs=fixed-2\n"
-    expect detect("lf", "0:9-0:12 end\n1:9-1:13 line\n0:1-0:5 café") == CommandResult {
+    expect detect_from(lf_text, "0:9-0:12 end\n1:9-1:13 line\n0:1-0:5 café") == CommandResult {
       stdout: "line:utf16\n",
       stderr: "1 of the 348 conventions that were tried explains every sample.\n",
     }
 
-    expect detect("lf", "1:2-1:5 café\n1:13-1:15 end\n2:1-2:6 second").stdout
+    expect detect_from(lf_text, "1:2-1:5 café\n1:13-1:15 end\n2:1-2:6 second").stdout
       == "line@1:byte@1,end=last-char\n"
-    expect detect("lf", "1:13-1:16 end\n2:11-2:15 line\n1:5-1:9 café").stdout
+    expect detect_from(lf_text, "1:13-1:16 end\n2:11-2:15 line\n1:5-1:9 café").stdout
       == "line@1:column@1,tabs=4\nline@1:column@1,tabs=fixed-4\n"
-    expect detect("lf", "8-11 end").stdout == "char\n"
-    expect detect("crlf", "5-6 x\n1-2 b").stdout == "utf16,crlf=1,bom=0\nchar,crlf=1,bom=0\n"
+    expect detect_from(lf_text, "8-11 end").stdout == "char\n"
+    expect detect_from(crlf_text, "5-6 x\n1-2 b").stdout
+      == "utf16,crlf=1,bom=0\nchar,crlf=1,bom=0\n"
   })
 }
 
 test "detect finds a tool that counts CR LF as one within lines" with scenarios {
   with_tool(() => {
-    write_file("text", "é😀\r\nb\r\n")
+    text = "é😀\r\nb\r\n"
     sample = each(`0:0-0:3 "é😀\r\n"`, `0:3-0:3 "\n"`, `1:0-0:3 ""`)
-    expect detect("text", sample).stdout.lines().has("line:utf16,crlf=1,end=last-char")
+    expect detect_from(text, sample).stdout.lines().has("line:utf16,crlf=1,end=last-char")
   })
 }
 
 test "detect tries the tab settings that it's given" with scenarios {
   with_tool(() => {
-    write_file("tabbed", "a\té😀b")
-    expect detect("tabbed", "0:6-0:7 b\n0:4-0:5 é\n0:0-0:1 a", "--tabs 3 --tabs fixed-3").stdout
+    text = "a\té😀b"
+    expect detect_from(text, "0:6-0:7 b\n0:4-0:5 é\n0:0-0:1 a", "--tabs 3 --tabs fixed-3").stdout
       == "line:char,tabs=fixed-3\n"
-    expect detect("tabbed", "0:6-0:7 b\n0:4-0:5 é", "--tabs 3 --tabs fixed-3").stdout
+    expect detect_from(text, "0:6-0:7 b\n0:4-0:5 é", "--tabs 3 --tabs fixed-3").stdout
       == "line:char@1,tabs=3\nline:char,tabs=fixed-3\n"
-    expect detect("tabbed", "0:4 é", "--tabs 0")
+    expect detect_from(text, "0:4 é", "--tabs 0")
       == refused("--tabs: a tab setting is N or fixed-N, where N is from 1 to 255")
   })
 }
 
 test "detect says what the samples leave open" with scenarios {
   with_tool(() => {
-    expect detect("lf", "7 😀", "") == CommandResult {
+    expect detect_from(lf_text, "7 😀", "") == CommandResult {
       stdout: "byte\nutf16@1\nchar@1\n",
       stderr: """
         3 of the 90 conventions that were tried explain every sample. They differ in:
@@ -462,8 +439,7 @@ test "detect gives advice on each choice that's still open, and on no other" wit
       ("😀ab", "4-5 ab", ["what a range's end names"]),
     )
 
-    write_file("text", text)
-    advice = detect("text", sample).stderr.lines().filter_map(line => line.strip_prefix("- "))
+    advice = detect_from(text, sample).stderr.lines().filter_map(line => line.strip_prefix("- "))
     expect advice.map(line => line.cut(':').0) == choices
   })
 }
@@ -471,8 +447,8 @@ test "detect gives advice on each choice that's still open, and on no other" wit
 test "detect asks for a sample that ends with a tab, if only that can settle the end"
     with scenarios {
   with_tool(() => {
-    write_file("text", "\t😀é😀\t\na")
-    outcome = detect("text", "0:5-0:6 é😀\n1:0-1:0 a")
+    text = "\t😀é😀\t\na"
+    outcome = detect_from(text, "0:5-0:6 é😀\n1:0-1:0 a")
     expect outcome.stdout == """
       line:char,tabs=4,end=last-unit
       line:char,tabs=4,end=last-char
@@ -486,7 +462,7 @@ test "detect asks for a sample that ends with a tab, if only that can settle the
 
 test "detect doesn't pass off a tab setting that it couldn't test" with scenarios {
   with_tool(() => {
-    expect detect("crlf", "1:1-1:2 x\n0:0-0:2 ab") == CommandResult {
+    expect detect_from(crlf_text, "1:1-1:2 x\n0:0-0:2 ab") == CommandResult {
       stdout: "line:column,tabs=8\nline:column,tabs=8,bom=0\n",
       stderr: """
         2 of the 152 conventions that were tried explain every sample. They differ in:
@@ -501,46 +477,39 @@ test "detect doesn't pass off a tab setting that it couldn't test" with scenario
 test "detect names nothing if any sample doesn't fit" with scenarios {
   with_tool(() => {
     none_fits = "None of the 348 conventions that were tried explains every sample.\n"
-    expect detect("lf", "0:9-0:12 end\n0:9-0:12 ent") == CommandResult {
+    expect detect_from(lf_text, "0:9-0:12 end\n0:9-0:12 ent") == CommandResult {
       exit_code: 1,
       stderr: "{none_fits}- None explains 0:9-0:12, on line 2 of the samples.\n",
     }
 
-    expect detect("lf", "0:9-0:12 end\n12-15 end") == CommandResult {
+    expect detect_from(lf_text, "0:9-0:12 end\n12-15 end") == CommandResult {
       exit_code: 1,
       stderr: "{none_fits}Each sample fits one, but they contradict each other.\n",
     }
 
-    expect detect("lf", "# nothing yet") == refused("samples has no samples")
-    expect detect("lf", "0:9-0:12")
+    expect detect_from(lf_text, "# nothing yet") == refused("samples has no samples")
+    expect detect_from(lf_text, "0:9-0:12")
       == refused(`samples, line 1: expected a text after the place, or "" for none`)
   })
-}
-
-const utf16_samples = "0:1-0:5 café\n0:9-0:12 end\n1:9-1:13 line\n"
-
-fn convert_by(file: Str, samples: Str, options: Str, input: Str = "") -> CommandResult {
-  write_file("samples", samples)
-  run_command("convert {file} --from-samples samples {options}", input: input)
 }
 
 test "convert reads places in the convention that the samples show, and names it" with scenarios {
   with_tool(() => {
     stderr = "line:utf16\n1 of the 348 conventions that were tried explains every sample.\n"
-    expect convert_by("lf", utf16_samples, "--to byte --widths widths 0:6-0:8 1:7-1:8 1:0")
+    expect convert_by(lf_text, utf16_samples, "--to byte --widths widths 0:6-0:8 1:7-1:8 1:0")
       == CommandResult { stdout: "0:6-0:8\t7-11\n1:7-1:8\t23-26\n1:0\t16\n", stderr }
 
     options = "--to line@1:column@1,tabs=4 --widths widths"
     stdout = "0:9\t1:13\n0:7\t-\t0:7 is inside U+1F600, between 0:6 and 0:8\n1:9-1:13\t2:11-2:15\n"
-    expect convert_by("lf", utf16_samples, options, input: "0:9\n0:7\n1:9-1:13\n")
+    expect convert_by(lf_text, utf16_samples, options, input: "0:9\n0:7\n1:9-1:13\n")
       == CommandResult { exit_code: 1, stdout, stderr }
   })
 }
 
 test "convert passes on what detect says it couldn't try" with scenarios {
   with_tool(() => {
-    write_file("text", "né = 1\r\n😀 = né\r\n")
-    expect convert_by("text", "0 né\n16 né\n", "--to line:utf16 14 6 16-19") == CommandResult {
+    text = "né = 1\r\n😀 = né\r\n"
+    expect convert_by(text, "0 né\n16 né\n", "--to line:utf16 14 6 16-19") == CommandResult {
       exit_code: 1,
       stdout: "14\t1:3\n6\t0:5\n16-19\t-\tambiguous: no sample shows how ranges end\n",
       stderr: """
@@ -556,9 +525,9 @@ test "convert passes on what detect says it couldn't try" with scenarios {
 
 test "convert tries --tabs on the samples, and not on the answers" with scenarios {
   with_tool(() => {
-    write_file("text", "\tx = 語;\nab\tcd\n")
+    text = "\tx = 語;\nab\tcd\n"
     options = "--tabs 3 --tabs fixed-4 --widths widths --to line:column 1:6-1:10 2:3"
-    outcome = convert_by("text", "1:4-1:4 x\n1:8-1:9 語\n2:4-2:5 cd\n", options)
+    outcome = convert_by(text, "1:4-1:4 x\n1:8-1:9 語\n2:4-2:5 cd\n", options)
     expect outcome.exit_code == 0 and outcome.stdout == "1:6-1:10\t0:10-0:15\n2:3\t1:2\n"
     expect outcome.stderr.starts_with("line@1:column@1,tabs=3,end=last-unit\n1 of the")
   })
@@ -568,13 +537,13 @@ test "if several conventions fit, convert answers just the places that they agre
     with scenarios {
   with_tool(() => {
     samples = "0:1-0:5 café\n1:0-1:6 second\n"
-    detected = detect("lf", samples, "")
+    detected = detect_from(lf_text, samples, "")
     expect detected.stdout == "line:utf16\nline:char\n"
 
     stderr = detected.stdout + detected.stderr
-    expect convert_by("lf", samples, "--to byte 0:6 1:9-1:13")
+    expect convert_by(lf_text, samples, "--to byte 0:6 1:9-1:13")
       == CommandResult { stdout: "0:6\t7\n1:9-1:13\t27-31\n", stderr }
-    expect convert_by("lf", samples, "--to byte 0:9 0:6 0:7 1:20 0:6") == CommandResult {
+    expect convert_by(lf_text, samples, "--to byte 0:9 0:6 0:7 1:20 0:6") == CommandResult {
       exit_code: 1,
       stdout: """
         0:9\t-\tambiguous: 12; or 13
@@ -596,19 +565,19 @@ test "if no convention fits, convert gives detect's explanation and no answers" 
       ("0:9-0:12 end\n12-15 end\n", "Each sample fits one, but they contradict each other."),
     )
 
-    stderr = detect("lf", samples, "").stderr
+    stderr = detect_from(lf_text, samples, "").stderr
     expect stderr.lines().has(why)
-    expect convert_by("lf", samples, "--to byte {each("0:1", "")}")
+    expect convert_by(lf_text, samples, "--to byte {each("0:1", "")}")
       == CommandResult { exit_code: 2, stderr }
   })
 }
 
 test "convert refuses the samples and the tab settings that detect does" with scenarios {
   with_tool(() => {
-    expect convert_by("lf", "# none yet\n", "--to byte 0:1") == refused("samples has no samples")
-    expect convert_by("lf", "0:9-0:12", "--to byte 0:1")
+    expect convert_by(lf_text, "# none yet\n", "--to byte 0:1") == refused("samples has no samples")
+    expect convert_by(lf_text, "0:9-0:12", "--to byte 0:1")
       == refused(`samples, line 1: expected a text after the place, or "" for none`)
-    expect convert_by("lf", utf16_samples, "--tabs 0 --to byte 0:1")
+    expect convert_by(lf_text, utf16_samples, "--tabs 0 --to byte 0:1")
       == refused("--tabs: a tab setting is N or fixed-N, where N is from 1 to 255")
   })
 }
@@ -616,7 +585,7 @@ test "convert refuses the samples and the tab settings that detect does" with sc
 test "convert takes either --from or --from-samples, and --tabs only with samples" with scenarios {
   with_tool(() => {
     one_source = refused("give exactly one of --from and --from-samples")
-    expect convert_by("lf", utf16_samples, "--from line:utf16 --to byte 0:1") == one_source
+    expect convert_by(lf_text, utf16_samples, "--from line:utf16 --to byte 0:1") == one_source
     expect run_command("convert lf --to byte 0:1 {each("", "--tabs 4")}") == one_source
     expect run_command("convert lf --from line:utf16 --tabs 4 --to byte 0:1")
       == refused("--tabs needs --from-samples. In a convention, write tabs=N")
@@ -625,9 +594,9 @@ test "convert takes either --from or --from-samples, and --tabs only with sample
 
 test "convert answers no range, valid or not, unless a sample is a range" with scenarios {
   with_tool(() => {
-    write_file("text", "one two\nthree four\n")
+    text = "one two\nthree four\n"
     samples = "1:1 one\n2:7 four\n"
-    outcome = convert_by("text", samples, "--to byte 2:7-2:10 2:7 1:5 1:5-1:40 1:5-1:5 4-7")
+    outcome = convert_by(text, samples, "--to byte 2:7-2:10 2:7 1:5 1:5-1:40 1:5-1:5 4-7")
     unknown = "-\tambiguous: no sample shows how ranges end"
     expect outcome.exit_code == 1 and outcome.stdout == """
       2:7-2:10\t{unknown}
@@ -639,24 +608,24 @@ test "convert answers no range, valid or not, unless a sample is a range" with s
 
       """
 
-    settled = convert_by("text", "{samples}1:5-1:7 two\n", "--to byte 2:7-2:10")
+    settled = convert_by(text, "{samples}1:5-1:7 two\n", "--to byte 2:7-2:10")
     expect settled.exit_code == 0 and settled.stdout == "2:7-2:10\t14-18\n"
   })
 }
 
 test "fixed tabs aren't taken for tab stops" with scenarios {
   with_tool(() => {
-    write_file("text", "\tone\nab\tcdefg\n")
-    open = convert_by("text", "0:4-0:7 one\n", "--to byte 1:6 0:5")
+    text = "\tone\nab\tcdefg\n"
+    open = convert_by(text, "0:4-0:7 one\n", "--to byte 1:6 0:5")
     expect open.exit_code == 1 and open.stdout == "1:6\t-\tambiguous: 10; or 8\n0:5\t2\n"
     expect open.stderr.lines().has("line:utf16,tabs=fixed-4") and open.stderr.contains("- tabs: ")
 
-    settled = convert_by("text", "0:4-0:7 one\n1:6 cdefg\n", "--to byte 1:7-1:9 1:6")
+    settled = convert_by(text, "0:4-0:7 one\n1:6 cdefg\n", "--to byte 1:7-1:9 1:6")
     expect settled.exit_code == 0 and settled.stdout == "1:7-1:9\t9-11\n1:6\t8\n"
     expect settled.stderr.lines().has("line:char,tabs=fixed-4")
 
     // --tabs replaces all of the usual settings, and adds no fixed ones of its own.
-    expect detect("text", "0:4-0:7 one\n", "--tabs 4").stdout
+    expect detect_from(text, "0:4-0:7 one\n", "--tabs 4").stdout
       == "line:byte,tabs=4\nline:utf16,tabs=4\nline:char,tabs=4\n"
   })
 }
@@ -673,7 +642,7 @@ test "a second table of widths or file of samples is refused, even if it's the s
 
     write_file("second", "0:1-0:5 café\n0:9-0:12 end\n")
     options = "--from-samples {each("second", "samples")} --to byte 0:9"
-    expect convert_by("lf", "0:8-0:11 end\n", options)
+    expect convert_by(lf_text, "0:8-0:11 end\n", options)
       == refused("--from-samples can only be given once")
   })
 }
