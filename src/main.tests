@@ -86,6 +86,20 @@ test "an empty range at the start of the file has no inclusive form" with scenar
   })
 }
 
+test "convert writes inclusive ends while it skips a byte order mark and a CR" with scenarios {
+  with_tool(() => {
+    target = "char,crlf=1,bom=0,end=last-char"
+    expect run_command("convert crlf --from char --to {target} 1-3 4 5-8 1-1 11") == troubled("""
+      1-3\t0-1
+      4\t2\tinexact: it's beside a character that isn't counted
+      5-8\t3-5
+      1-1\t-\tnothing is counted before the range's end, so it can't be written as inclusive
+      11\t-\t11 is past the end of the file, at 10
+
+      """)
+  })
+}
+
 test "a reader that goes away ends the tool quietly" with scenarios {
   with_tool(() => {
     process = start_command("convert lf --from byte --to char 0")
@@ -152,6 +166,19 @@ test "carry reports a position whose neighbors were replaced one at a time" with
     edits = "1-3 t\n2-4 ea\n"
     expect carry_through(lf_text, edits, "--from char 1 3 3-3 5")
       == troubled("1\t1\n3\t2\t{changed}\n3-3\t2-2\t{changed}\n5\t4\n")
+  })
+}
+
+test "a # after an edit's bare text is part of that text" with scenarios {
+  with_tool(() => {
+    expect carry_through("abcdef gh\n", "1-3 t\n2-4 x # y\n", "--from char 7-9 3 4 0-2")
+      == troubled("""
+        7-9\t9-11
+        3\t2\tchanged: the edit on line 2 and an earlier one altered both of its sides
+        4\t-\tlost: the edit on line 2 replaced the text around it
+        0-2\t-\tlost: the edit on line 1 replaced the text around it
+
+        """)
   })
 }
 
@@ -326,7 +353,8 @@ test "a JSON edit that would cut a CR LF in two stops the run" with scenarios {
     // What counts is the text before the edit's batch.
     (add_cr, remove_cr) = (json_edit("0:3-0:3", "\r"), json_edit("0:3-1:0", "d\n"))
     insert = json_edit("0:4-0:4", "X")
-    expect carry_through("abc\n", "[[{add_cr}], [{insert}]]", "--from byte 0")
+    options = "--from byte 0 {each("", "--edits-in line:byte")}"
+    expect carry_through("abc\n", "[[{add_cr}], [{insert}]]", options)
       == refused("edits, edit 2: 0:4 {cut}")
     expect carry_through(text, "[[{remove_cr}], [{insert}]]", "--from byte 5-8")
       == answered("5-8\t6-9\n")
@@ -339,8 +367,8 @@ test "a plain edit, or a place that's asked about, may be inside a CR LF" with s
     expect carry_through(
       text,
       "0:0-0:4 X",
-      "--from byte --edits-in line:utf16 5-8 {each("", "--batches")}",
-    ) == answered("5-8\t2-5\n")
+      "--from byte --edits-in line:utf16 5-8 4 {each("", "--batches")}",
+    ) == answered("5-8\t2-5\n4\t1\n")
     expect carry_through(text, "[{json_edit("0:0-0:3", "X")}]", "--from byte 5-8 4")
       == answered("5-8\t3-6\n4\t2\n")
   })
@@ -359,6 +387,23 @@ test "a JSON edit on line 0 needs --edits-in if the file has a byte order mark" 
       == answered("0:1-0:2\t0:1-0:2\n")
     expect carry_through(text, edits, "{options} --edits-in line:utf16")
       == answered("0:1-0:2\t1:0-1:1\n")
+  })
+}
+
+test "with bom=0 in --edits-in, a JSON edit on line 0 is counted from after the mark"
+    with scenarios {
+  with_tool(() => {
+    edits = "[{json_edit("0:2-0:2", "\n")}]"
+    options = "--from line:utf16,bom=0 --edits-in line:utf16,bom=0 0:1-0:2 0:2-0:3"
+    expect carry_through("\u{feff}a;b\n", edits, options)
+      == answered("0:1-0:2\t0:1-0:2\n0:2-0:3\t1:0-1:1\n")
+  })
+}
+
+test "a file of JSON edits that itself starts with a byte order mark is refused" with scenarios {
+  with_tool(() => {
+    expect carry_through("ab\n", "\u{feff}[{json_edit("0:0-0:1", "x")}]", "--from byte 0")
+      == refused("edits, line 1: expected {place_forms}")
   })
 }
 
@@ -410,6 +455,16 @@ test "detect tries the tab settings that it's given" with scenarios {
       == "line:char@1,tabs=3\nline:char,tabs=fixed-3\n"
     expect detect_from(text, "0:4 é", "--tabs 0")
       == refused("--tabs: a tab setting is N or fixed-N, where N is from 1 to 255")
+  })
+}
+
+test "detect names both tab stops and fixed tabs if every tab leads its line" with scenarios {
+  with_tool(() => {
+    write_file("wide", "8A9E 2\n1F600 2\n")
+    text = "\tint one;\n\t\t/*語😀*/ two;\n"
+    outcome = detect_from(text, "1:13 one\n2:26 two\n", "--widths wide")
+    expect outcome.stdout == "line@1:column@1,tabs=8\nline@1:column@1,tabs=fixed-8\n"
+    expect outcome.exit_code == 0 and outcome.stderr.contains("- tabs: ")
   })
 }
 
@@ -493,6 +548,28 @@ test "detect names nothing if any sample doesn't fit" with scenarios {
   })
 }
 
+test "detect names nothing if each sample needs a different unit" with scenarios {
+  with_tool(() => {
+    expect detect_from("é one\n😀 two\n", "0:2-0:5 one\n1:5-1:8 two\n", "") == CommandResult {
+      exit_code: 1,
+      stderr: """
+        None of the 48 conventions that were tried explains every sample.
+        Each sample fits one, but they contradict each other.
+        Screen columns weren't tried, since they need --widths.
+
+        """,
+    }
+  })
+}
+
+test "a # after a sample's bare text is part of that text" with scenarios {
+  with_tool(() => {
+    text = "é😀 one # two\n"
+    expect detect_from(text, "7-16 one # two", "").stdout == "byte\n"
+    expect detect_from(text, "7-10 one # two", "").exit_code == 1
+  })
+}
+
 test "convert reads places in the convention that the samples show, and names it" with scenarios {
   with_tool(() => {
     stderr = "line:utf16\n1 of the 348 conventions that were tried explains every sample.\n"
@@ -503,6 +580,14 @@ test "convert reads places in the convention that the samples show, and names it
     stdout = "0:9\t1:13\n0:7\t-\t0:7 is inside U+1F600, between 0:6 and 0:8\n1:9-1:13\t2:11-2:15\n"
     expect convert_by(lf_text, utf16_samples, options, input: "0:9\n0:7\n1:9-1:13\n")
       == CommandResult { exit_code: 1, stdout, stderr }
+  })
+}
+
+test "a sample that's quoted as a JSON string can cover a string literal" with scenarios {
+  with_tool(() => {
+    outcome = convert_by("x = \"abc\";\n", `1:5-1:10 "\"abc\""`, "--to byte 1:1 1:5-1:10")
+    expect outcome.exit_code == 0 and outcome.stdout == "1:1\t0\n1:5-1:10\t4-9\n"
+    expect outcome.stderr.lines().has("line@1:char@1")
   })
 }
 
