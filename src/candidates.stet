@@ -1,13 +1,14 @@
 // Lists the conventions that are worth trying on a text. An option that can't make a difference
 // there is left out, or it would only repeat each answer.
-import ./convention { Convention, End, Numbering, usual_tabs }
+import ./convention { Convention, End, Numbering, default_tabs }
 import ./counting { Counting, Document, Tabs, Unit, byte_order_mark, line_at, offset_at }
 import ./excerpts { Excerpt }
 import ./locator { Span }
 import ./meaning { last_counted, names, names_end, reads_as, splits_crlf }
 import ./places { Place, Position }
 
-pub const common_tabs: List<Tabs> = [
+// The six settings that a search tries unless --tabs lists others.
+pub const usual_tab_settings: List<Tabs> = [
   :stops(2),
   :stops(4),
   :stops(8),
@@ -19,8 +20,8 @@ pub const common_tabs: List<Tabs> = [
 pub data Search {
   tabs: List<Tabs>,  // A tab is also tried as a single unit.
   has_widths: Bool,
-  has_ranges: Bool,        // Single positions say nothing about ends.
-  has_line_endings: Bool,  // Within lines, only a sample at a line ending can show crlf=1.
+  has_range_sample: Bool,        // Single positions say nothing about ends.
+  has_line_ending_sample: Bool,  // Within lines, only a sample at a line ending can show crlf=1.
 }
 
 pub fn Search.new(samples: [Excerpt], tabs: [Tabs], has_widths: Bool) -> Search {
@@ -29,8 +30,8 @@ pub fn Search.new(samples: [Excerpt], tabs: [Tabs], has_widths: Bool) -> Search 
   Search {
     tabs,
     has_widths,
-    has_ranges: samples.any(sample => sample.place.end is not none),
-    has_line_endings: samples.any(sample => may_touch_line_ending(sample.chars)),
+    has_range_sample: samples.any(sample => sample.place.end is not none),
+    has_line_ending_sample: samples.any(sample => may_touch_line_ending(sample.chars)),
   }
 }
 
@@ -75,7 +76,7 @@ fn countings(document: Document, search: Search) -> List<Counting> {
         line_countings(
           Counting { unit, by_line: true, skips_bom },
           tab_settings(unit, has_tab, search),
-          has_crlf and search.has_line_endings and unit != :column,
+          has_crlf and search.has_line_ending_sample and unit != :column,
         )
       )
     }
@@ -108,7 +109,7 @@ fn off_and_on(matters: Bool) -> List<Bool> {
 }
 
 fn tab_settings(unit: Unit, has_tab: Bool, search: Search) -> List<Tabs> {
-  if has_tab { [Tabs.stops(1)] + search.tabs } else { [usual_tabs(unit)] }
+  if has_tab { [Tabs.stops(1)] + search.tabs } else { [default_tabs(unit)] }
 }
 
 fn numberings(counting: Counting, search: Search) -> List<Numbering> {
@@ -127,7 +128,7 @@ fn numberings(counting: Counting, search: Search) -> List<Numbering> {
 }
 
 fn ends(counting: Counting, search: Search) -> List<End> {
-  if not search.has_ranges { return [:after] }
+  if not search.has_range_sample { return [:after] }
 
   // If every character is one unit long, the two inclusive ends are the same.
   if counting.unit == :char and counting.tabs == :stops(1) { return [:after, :last_char] }
@@ -139,8 +140,8 @@ fn ends(counting: Counting, search: Search) -> List<End> {
 // True if the search allows for all that these samples can show.
 pub spec fn Search.suits(self, samples: [Excerpt]) -> Bool {
   every sample in samples {
-    (@has_ranges or sample.place.end is none)
-      and (@has_line_endings or not may_touch_line_ending(sample.chars))
+    (@has_range_sample or sample.place.end is none)
+      and (@has_line_ending_sample or not may_touch_line_ending(sample.chars))
   }
 }
 
@@ -174,7 +175,7 @@ pub spec fn plain_form(document: Document, search: Search, convention: Conventio
 spec fn plain_counting(document: Document, search: Search, counting: Counting) -> Counting {
   Counting {
     ..counting,
-    tabs: if document.chars.has('\t') { counting.tabs } else { usual_tabs(counting.unit) },
+    tabs: if document.chars.has('\t') { counting.tabs } else { default_tabs(counting.unit) },
     crlf_as_one: counting.crlf_as_one
       and document.has_crlf()
       and counting.unit != :column
@@ -188,13 +189,13 @@ pub spec fn overlooks_crlf(search: Search, counting: Counting) -> Bool {
   counting.by_line
     and counting.crlf_as_one
     and counting.unit != :column
-    and not search.has_line_endings
+    and not search.has_line_ending_sample
 }
 
 spec fn plain_numbering(search: Search, counting: Counting, numbering: Numbering) -> Numbering {
   var plain = numbering
   if not counting.by_line { plain.first_line = 0 }
-  if not search.has_ranges { plain.end = :after }
+  if not search.has_range_sample { plain.end = :after }
   if plain.end == :last_unit and counting.unit == :char and counting.tabs == :stops(1) {
     plain.end = :last_char
   }
@@ -224,7 +225,7 @@ pub proof fn plain_form_writes_alike(
     }
   }
 
-  claim if search.has_ranges and not (overlooks and follows_cr_or_lf(document, boundary)) {
+  claim if search.has_range_sample and not (overlooks and follows_cr_or_lf(document, boundary)) {
     every position: Position {
       names_end(document, plain, position, boundary)
         == names_end(document, convention, position, boundary)
@@ -245,7 +246,7 @@ pub proof fn plain_form_reads_alike(
 
   spec plain = plain_form(document, search, convention)
   claim every span: Span {
-    if (search.has_ranges or place.end is none) and reads_as(document, plain, place, span) {
+    if (search.has_range_sample or place.end is none) and reads_as(document, plain, place, span) {
       reads_as(document, convention, place, span)
     }
   } by {

@@ -6,10 +6,10 @@ fn tried_names(text: Str, search: Search) -> List<Text> {
 
 test "a plain text is tried with each unit and base" {
   search = Search {
-    tabs: common_tabs,
+    tabs: usual_tab_settings,
     has_widths: false,
-    has_ranges: false,
-    has_line_endings: false,
+    has_range_sample: false,
+    has_line_ending_sample: false,
   }
 
   expect tried_names("a\nb", search) == ["byte", "utf16", "char"].flat_map(unit => {
@@ -22,8 +22,8 @@ test "options are tried where they matter, each once and under a name that reads
   found = list(document, Search {
     tabs: [:fixed(3), :fixed(3), :stops(1)],
     has_widths: true,
-    has_ranges: true,
-    has_line_endings: true,
+    has_range_sample: true,
+    has_line_ending_sample: true,
   })
 
   for name in [

@@ -55,7 +55,7 @@ pub fn convert_from_samples(
   target: Convention,
   places: [Place],
 ) -> Report {
-  proved require search.suits(samples) and search.has_ranges == has_a_range(samples)
+  proved require search.suits(samples) and search.has_range_sample == has_a_range(samples)
   claim succeeds == any source: Convention { is_fitting(document, search, samples, source) }
 
   // No answer is a guess: it's right in whichever of the fitting conventions the tool uses.
@@ -90,7 +90,7 @@ pub fn convert_from_samples(
 
   var report = Report { remarks: found.map(source => source.name()) + remarks }
   for index, seen in readings.collect(document, found, target, places) {
-    if places[index].end is not none and not search.has_ranges {
+    if places[index].end is not none and not search.has_range_sample {
       report.add_refusal(places[index], "ambiguous: no sample shows how ranges end")
     } else if seen.agreed() is some(answer) {
       prove every tool: Convention {

@@ -294,24 +294,28 @@ test "a batch is refused just if it has an overlap, and the edits that are named
   expect if refusals.is_empty() { outcome == CommandResult {} } else { refusals.has(outcome) }
 }
 
-const usual_tab_settings = "2 4 8 fixed-2 fixed-4 fixed-8"
+const usual_tab_names = "2 4 8 fixed-2 fixed-4 fixed-8"
 
 // Spells out the names that README.md and NOTES.md say are tried on a text, with no --tabs.
-fn names_tried(text: Str, has_ranges: Bool, has_line_endings: Bool = true) -> List<Text> {
+fn names_tried(
+  text: Str,
+  has_range_sample: Bool,
+  has_line_ending_sample: Bool = true,
+) -> List<Text> {
   crlf = if text.contains("\r\n") { "|,crlf=1" } else { "" }
-  usual_tabs = usual_tab_settings.words().map(setting => "|,tabs={setting}").join("")
+  tab_options = usual_tab_names.words().map(setting => "|,tabs={setting}").join("")
   var found = List<Text>()
   for unit in ["byte", "utf16", "char", "column"] {
     if unit != "column" { found += combinations([unit, "|@1", crlf]) }
 
     tabs = match (unit, text.has('\t')) {
-      ("column", true) => ",tabs=1{usual_tabs}"
+      ("column", true) => ",tabs=1{tab_options}"
       ("column", false) => ",tabs=8"
-      (_, true) => usual_tabs
+      (_, true) => tab_options
       (_, false) => ""
     }
 
-    line_crlf = if has_line_endings and unit != "column" { crlf } else { "" }
+    line_crlf = if has_line_ending_sample and unit != "column" { crlf } else { "" }
     found += combinations(["line:|line@1:", unit, "|@1", tabs, line_crlf])
   }
 
@@ -319,7 +323,7 @@ fn names_tried(text: Str, has_ranges: Bool, has_line_endings: Bool = true) -> Li
   found.flat_map(name => {
     is_one_unit_each = name.contains("char") and not name.contains("tabs")
     ends = if is_one_unit_each { "|,end=last-char" } else { "|,end=last-unit|,end=last-char" }
-    combinations([name, bom, if has_ranges { ends } else { "" }])
+    combinations([name, bom, if has_range_sample { ends } else { "" }])
   })
 }
 
@@ -353,12 +357,12 @@ test "detect finds a drawn tool, and names just the conventions that the model s
   text = (if has_bom { "\u{feff}" } else { "" }) + text_of(pieces)
   tool = sim.one_of(names_tried(text, drawn.any(sample => sample.is_range)))
   samples = samples_of(text, tool, drawn)
-  has_ranges = samples.any(sample => sample.place.end is not none)
-  has_line_endings = samples.map(sample => joined(sample.chars)).any(word => {
+  has_range_sample = samples.any(sample => sample.place.end is not none)
+  has_line_ending_sample = samples.map(sample => joined(sample.chars)).any(word => {
     word == "" or word.starts_with("\n") or word.ends_with("\r") or word.ends_with("\n")
   })
 
-  expected = names_tried(text, has_ranges, has_line_endings).filter(name => {
+  expected = names_tried(text, has_range_sample, has_line_ending_sample).filter(name => {
     other = Model(text, Convention.parse(name))
     samples.all(sample => other.explains(sample.place, sample.chars))
   })
@@ -369,8 +373,8 @@ test "detect finds a drawn tool, and names just the conventions that the model s
   expect outcome.exit_code == 0 and named.sorted() == expected.sorted()
 
   // The tool is named without the options that these samples can't show.
-  shown = if has_ranges { tool[..] } else { tool.cut_text(",end").0 }
-  hides_crlf = tool.starts_with("line") and not has_line_endings
+  shown = if has_range_sample { tool[..] } else { tool.cut_text(",end").0 }
+  hides_crlf = tool.starts_with("line") and not has_line_ending_sample
   expect named.has(if hides_crlf { shown.replace(",crlf=1", "") } else { shown })
 }
 
@@ -405,7 +409,7 @@ test "with no --tabs, a search runs as if the usual settings were listed in orde
   tool = sim.one_of(names_tried(text, drawn.any(sample => sample.is_range)))
   list = batch_lines(samples_of(text, tool, drawn))
   asked = valid_places(Model(text, Convention.parse(tool)), text)
-  listed = usual_tab_settings.words().map(setting => "--tabs {setting}").join(" ")
+  listed = usual_tab_names.words().map(setting => "--tabs {setting}").join(" ")
   for command in ["detect text list", "convert text --from-samples list --to byte"] {
     expect run_on(text, list, command, asked) == run_on(text, list, "{command} {listed}", asked)
   }
@@ -433,10 +437,10 @@ test "converting from samples agrees with convert --from each name that detect p
   outcome = run_on(text, list, "{command} --from-samples list", asked)
   lines = outcome.stdout.lines()
   expect outcome.stderr == detected.stdout + detected.stderr and lines.size == asked.size
-  has_ranges = samples.any(sample => sample.place.end is not none)
+  has_range_sample = samples.any(sample => sample.place.end is not none)
   for index, place in asked {
     expect lines[index]
-      == if has_ranges or place.end is none {
+      == if has_range_sample or place.end is none {
         merged(by_hand.map(output => output[index]))
       } else {
         "{place}\t-\tambiguous: no sample shows how ranges end"

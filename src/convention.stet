@@ -53,7 +53,7 @@ fn parse_shape(shape: Str) -> Convention {
     else fail BadName { reason: "the unit has to be byte, utf16, char or column" }
 
   Convention {
-    counting: Counting { unit, by_line: rest is not none, tabs: usual_tabs(unit) },
+    counting: Counting { unit, by_line: rest is not none, tabs: default_tabs(unit) },
     numbering: Numbering { first_line, first_offset },
   }
 }
@@ -67,7 +67,8 @@ fn parse_base(part: Str) -> (Str, Base) {
   }
 }
 
-pub fn usual_tabs(unit: Unit) -> Tabs {
+// How a unit counts a tab if the convention has no tabs= option.
+pub fn default_tabs(unit: Unit) -> Tabs {
   if unit == :column { :stops(8) } else { :stops(1) }
 }
 

@@ -3,7 +3,7 @@ import cli
 import io
 import system
 import ./batches { Overlap }
-import ./candidates { Search, common_tabs }
+import ./candidates { Search, usual_tab_settings }
 import ./changes { Side }
 import ./commands { Carrying, NoFit }
 import ./convention { Convention, parse_tabs }
@@ -113,9 +113,12 @@ fn run(command: Command) -> Report {
   }
 }
 
-// cli.read keeps only the last of a repeated option, and the help would call a List repeatable. It
-// takes no separate value that looks like an option, so each of these names before -- is one.
+// If an option is repeated, cli.read keeps the last value, so an earlier file would be ignored
+// without a word. Declaring the option as a List would show us every value, but then --help would
+// say that it can be repeated. So this looks at the arguments themselves.
 fn refuse_repeated_files() {
+  // Before --, an argument with one of these names can only be the option, because cli.read has
+  // already refused any separate value that looks like an option.
   arguments = Env.args()
   options = arguments[..arguments.find_where(argument => argument == "--") else arguments.size]
   for name in ["--from-samples", "--widths"] {
@@ -191,7 +194,7 @@ fn run_detect(file: cli.File, sample_file: cli.File, options: DetectOptions) -> 
 }
 
 fn read_tabs(settings: [Text]) -> List<Tabs> {
-  if settings.is_empty() { return common_tabs }
+  if settings.is_empty() { return usual_tab_settings }
   settings.map(setting => parse_tabs(setting)) catch e {
     fail BadInput { message: "--tabs: {e.reason}" }
   }

@@ -70,7 +70,7 @@ pub fn caveats(document: Document, search: Search, found: [Convention]) -> List<
     lines.push("Screen columns weren't tried, since they need --widths.")
   }
 
-  if not search.has_ranges {
+  if not search.has_range_sample {
     lines.push("The samples have no ranges, so they say nothing about ends.")
   }
 

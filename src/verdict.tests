@@ -1,4 +1,4 @@
-import ./candidates { common_tabs }
+import ./candidates { usual_tab_settings }
 import ./commands { detect_all }
 import ./locator { Span }
 import ./testing/model { Model }
@@ -29,12 +29,18 @@ fn sample_of(tool: Model, word: Str) -> Excerpt {
 
 test "following the advice singles out every tool" {
   document = document_of(text)
-  widest = Search { tabs: common_tabs, has_widths: true, has_ranges: true, has_line_endings: true }
+  widest = Search {
+    tabs: usual_tab_settings,
+    has_widths: true,
+    has_range_sample: true,
+    has_line_ending_sample: true,
+  }
+
   convention = each(candidates.list(document, widest))
   tool = Model(text, convention)
   var samples: List<Excerpt> = [sample_of(tool, each("a", "f", "\n"))]
   loop {
-    report = detect_all(document, Search(samples, common_tabs, has_widths: true), samples)
+    report = detect_all(document, Search(samples, usual_tab_settings, has_widths: true), samples)
     if report.text.lines().size == 1 {
       // Within lines, crlf=1 is named only if a sample is at a line ending.
       hides_crlf = convention.counting.by_line and not samples.has(sample_of(tool, "\n"))
