@@ -99,10 +99,10 @@ fn Batch.carry_boundary(self, boundary: Int, side: Side) -> Int {
 
 // The number of the first edit that replaces the text around either end of the span.
 pub fn Batch.first_to_split(self, span: Span) -> Int? {
-  proved require span.start <= (span.end else span.start)
+  proved require span.start <= span.last_boundary()
   claim result == first_splitting(@changes, ends_of(span))
 
-  @edit_around(span.start) else @edit_around(span.end else span.start)
+  @edit_around(span.start) else @edit_around(span.last_boundary())
 }
 
 fn Batch.edit_around(self, boundary: Int) -> Int? {

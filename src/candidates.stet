@@ -4,7 +4,7 @@ import ./convention { Convention, End, Numbering, default_tabs }
 import ./counting { Counting, Document, Tabs, Unit, byte_order_mark, line_at, offset_at }
 import ./excerpts { Excerpt }
 import ./locator { Span }
-import ./meaning { last_counted, names, names_end, reads_as, splits_crlf }
+import ./meaning { last_boundary_of, last_counted, names, names_end, reads_as, splits_crlf }
 import ./places { Place, Position }
 
 // The six settings that a search tries unless --tabs lists others.
@@ -252,7 +252,7 @@ pub proof fn plain_form_reads_alike(
   } by {
     if span.fits(document.chars.size) {
       plain_form_writes_alike(document, search, convention, span.start)
-      plain_form_writes_alike(document, search, convention, span.end else span.start)
+      plain_form_writes_alike(document, search, convention, last_boundary_of(span))
     }
   }
 }

@@ -4,6 +4,7 @@ import ./batches {
 }
 import ./journey { Journey, ends_of, first_splitting }
 import ./locator { Span }
+import ./meaning { last_boundary_of }
 
 // Replaces the characters between two boundaries. `number` is what messages call the edit.
 pub data Change { start: Size, end: Size, inserted: List<Char>, number: Int } where start <= end
@@ -36,7 +37,7 @@ pub fn Change.has_effect(self) -> Bool {
 }
 
 pub fn carry(span: Span, batches: [Batch], side: Side) -> Fate {
-  require span.start <= (span.end else span.start)
+  require span.start <= span.last_boundary()
 
   // Whatever the text was, a place stays inside it, and one that's kept still has its text.
   claim every chars: List<Char> {
@@ -57,7 +58,7 @@ pub fn carry(span: Span, batches: [Batch], side: Side) -> Fate {
   var has_previous = true, has_next = true
   for index, batch in batches {
     invariant journey.is_at(index, current) and journey.first_to_split(index) is none
-    invariant current.start <= (current.end else current.start)
+    invariant current.start <= current.last_boundary()
     invariant first_change == journey.first_to_disturb(index)
     invariant if span.is_empty() {
       current.is_empty()
@@ -72,7 +73,7 @@ pub fn carry(span: Span, batches: [Batch], side: Side) -> Fate {
     proof previous_is_parted_first(batch, current.start, side)
 
     // Most batches don't touch the place. One after it does nothing, and one before it moves it.
-    if batch.start > (current.end else current.start) { continue }
+    if batch.start > current.last_boundary() { continue }
     if batch.end < current.start {
       current = current.moved_by(batch.growth)
       continue
@@ -92,7 +93,7 @@ pub fn carry(span: Span, batches: [Batch], side: Side) -> Fate {
         if not has_previous { first_change = number }
       }
     } else if first_change is none {
-      first_change = batch.first_to_alter(current.start, current.end else current.start)
+      first_change = batch.first_to_alter(current.start, current.last_boundary())
     }
 
     proof ends_keep_order(batch, ends_of(current), side)
@@ -119,7 +120,7 @@ pub spec fn all_apply(batches: [Batch], chars: [Char]) -> Bool {
 }
 
 spec fn is_within(span: Span, chars: [Char]) -> Bool {
-  0 <= span.start <= (span.end else span.start) <= chars.size
+  0 <= span.start <= last_boundary_of(span) <= chars.size
 }
 
 // A range has to cover the same text. An empty place has to have the same neighbor on one side,
@@ -128,8 +129,8 @@ pub spec fn has_same_text(chars: [Char], span: Span, edited: [Char], moved: Span
   if not is_within(span, chars) or not is_within(moved, edited) { return false }
   if (moved.end is none) != (span.end is none) { return false }
 
-  end = span.end else span.start
-  edited[moved.start..(moved.end else moved.start)] == chars[span.start..end]
+  end = last_boundary_of(span)
+  edited[moved.start..last_boundary_of(moved)] == chars[span.start..end]
     and (span.start < end
       or edited.get(moved.start - 1) == chars.get(span.start - 1)
       or edited.get(moved.start) == chars.get(span.start))

@@ -9,7 +9,7 @@ import ./detect { explains_all, fitting, true_convention_is_found, unexplained }
 import ./edit_lists { BadEdit, EditList, Form }
 import ./excerpts { Excerpt }
 import ./locator { Locator, Span }
-import ./meaning { names_nothing, names_span, reads_as, splits_crlf }
+import ./meaning { last_boundary_of, names_nothing, names_span, reads_as, splits_crlf }
 import ./places { Place, Position }
 import ./readings { converts_to, is_unsettled }
 import ./report { Report, explain }
@@ -205,7 +205,7 @@ fn read_change(locator: Locator, form: Form, excerpt: Excerpt) -> Change {
     fail BadEdit { number, reason: explain(locator, problem) }
   }
 
-  (start, end) = (span.start, span.end else span.start)
+  (start, end) = (span.start, span.last_boundary())
   if form == :json {
     refuse_inside_crlf(locator, number, excerpt.place.start, start)
     refuse_inside_crlf(locator, number, excerpt.place.end else excerpt.place.start, end)
@@ -420,7 +420,7 @@ spec fn is_change_for(
 
   reads_as(document, convention, excerpt.place, span)
     and may_edit(document, form, span)
-    and change.end == (span.end else span.start)
+    and change.end == last_boundary_of(span)
     and change.inserted == excerpt.chars
     and change.number == excerpt.number
 }
@@ -428,7 +428,7 @@ spec fn is_change_for(
 // The protocol has no place between a CR and its LF.
 spec fn may_edit(document: Document, form: Form, span: Span) -> Bool {
   form != :json
-    or not (splits_crlf(document, span.start) or splits_crlf(document, span.end else span.start))
+    or not (splits_crlf(document, span.start) or splits_crlf(document, last_boundary_of(span)))
 }
 
 spec fn is_after(original: Document, batches: [Batch], edited: Document) -> Bool {

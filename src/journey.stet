@@ -2,6 +2,7 @@
 import ./batches { Batch, growth_of }
 import ./changes { Change, Fate, Side }
 import ./locator { Span }
+import ./meaning { last_boundary_of }
 
 pub spec data Journey { span: Span, batches: List<Batch>, side: Side }
 
@@ -25,9 +26,7 @@ pub spec fn Journey.is_at(self, count: Int, span: Span) -> Bool {
   (span.end is none) == (@span.end is none) and ends_of(span) == @ends_after(count)
 }
 
-pub spec fn ends_of(span: Span) -> Ends {
-  Ends { start: span.start, end: span.end else span.start }
-}
+pub spec fn ends_of(span: Span) -> Ends { Ends { start: span.start, end: last_boundary_of(span) } }
 
 pub spec fn Journey.ends_after(self, count: Int) -> Ends {
   batch = @batches.get(count - 1) else return ends_of(@span)

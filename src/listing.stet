@@ -5,10 +5,11 @@ import ./journey {
   Ends, Journey, carried, find_parting, first_inside, first_splitting, follows, shifted,
 }
 import ./locator { Span }
+import ./meaning { last_boundary_of }
 
 // However each batch is listed, a place goes to the same boundaries, with the same kind of warning.
 pub proof fn order_moves_no_place(span: Span, a: List<Batch>, b: List<Batch>, side: Side) {
-  require span.start <= (span.end else span.start) and are_relisted(a, b)
+  require span.start <= last_boundary_of(span) and are_relisted(a, b)
   claim match (carry(span, a, side), carry(span, b, side)) {
     (:kept(one), :kept(other)) | (:changed(one, _), :changed(other, _)) => one == other
     (:lost(_), :lost(_)) => true

@@ -4,7 +4,7 @@ import ./counting {
   Counting, Document, Mark, counts_everything, is_mark_of, is_preferred, line_at, marks_rise,
   offset_at, only_one_is_preferred, share_a_mark,
 }
-import ./meaning { last_counted, nothing_counted_between }
+import ./meaning { last_boundary_of, last_counted, nothing_counted_between }
 import ./places { Place, Position }
 import ./ruler { Miss, Ruler }
 
@@ -37,10 +37,17 @@ pub fn Locator.switched_to(take self, convention: Convention) -> Locator {
   Locator { ruler: take @ruler, numbering: convention.numbering }
 }
 
-pub fn Span.fits(self, size: Int) -> Bool { 0 <= @start <= (@end else @start) <= size }
+// A single position ends where it starts.
+pub fn Span.last_boundary(self) -> Int {
+  claim result == last_boundary_of(self)
+
+  @end else @start
+}
+
+pub fn Span.fits(self, size: Int) -> Bool { 0 <= @start <= @last_boundary() <= size }
 
 // True of a single position, and of an empty range.
-pub fn Span.is_empty(self) -> Bool { (@end else @start) == @start }
+pub fn Span.is_empty(self) -> Bool { @last_boundary() == @start }
 
 pub fn Span.moved_by(self, shift: Int) -> Span {
   Span { start: @start + shift, end: @end.map(end => end + shift) }
@@ -217,7 +224,7 @@ pub spec fn Locator.can_write(self, span: Span) -> Bool {
 }
 
 pub spec fn Locator.prefers_span(self, span: Span) -> Bool {
-  @prefers(span.start) and @prefers(span.end else span.start)
+  @prefers(span.start) and @prefers(last_boundary_of(span))
 }
 
 pub spec fn Locator.prefers(self, boundary: Int) -> Bool {

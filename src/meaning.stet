@@ -9,8 +9,10 @@ pub spec fn reads_as(document: Document, convention: Convention, place: Place, s
   span.fits(document.chars.size)
     and names_span(document, convention, place, span)
     and is_preferred(document, convention.counting, span.start)
-    and is_preferred(document, convention.counting, span.end else span.start)
+    and is_preferred(document, convention.counting, last_boundary_of(span))
 }
+
+pub spec fn last_boundary_of(span: Span) -> Int { span.end else span.start }
 
 pub spec fn names_nothing(document: Document, convention: Convention, place: Place) -> Bool {
   every span: Span {
