@@ -1,0 +1,179 @@
+// Makes a list's edits in a text, or refuses the first batch that can't be made.
+import ./batches { Batch, has_overlap }
+import ./changes { Change, after_all, all_apply }
+import ./convention { Convention }
+import ./counting { Document }
+import ./edit_lists { BadEdit, Form }
+import ./excerpts { Excerpt }
+import ./locator { Locator, Span }
+import ./meaning { last_boundary_of, names_nothing, reads_as, splits_crlf }
+import ./places { Place, Position }
+import ./report { explain }
+
+// Each edit's place is read in the text that the batches before its own left.
+pub fn make_edits(
+  take document: Document,
+  convention: Convention,
+  form: Form,
+  edits: [List<Excerpt>],
+) -> (Document, List<Batch>) {
+  // Each batch is made once and in order, and nothing else in the text is changed.
+  spec original = old document
+  claim if succeeds {
+    are_batches_for(original, convention, form, edits, result.1)
+      and is_after(original, result.1, result.0)
+  }
+
+  // It fails only at a batch that can't be made in the text that the earlier ones left.
+  claim if fails {
+    any made: List<Batch> {
+      made.size < edits.size
+        and are_batches_for(original, convention, form, edits[..made.size], made)
+        and any current: Document {
+          is_after(original, made, current)
+            and is_faulty(current, convention, form, edits[made.size])
+        }
+    }
+  }
+
+  var batches = List<Batch>()
+  for index, listed in edits {
+    invariant are_batches_for(original, convention, form, edits[..index], batches)
+    invariant is_after(original, batches, document)
+
+    batch = read_batch(document, convention, form, listed)
+    batch.apply(edit document.chars)
+    batches.push(batch)
+  }
+
+  (document, batches)
+}
+
+fn read_batch(document: Document, convention: Convention, form: Form, listed: [Excerpt]) -> Batch {
+  claim if succeeds { is_batch_for(document, convention, form, listed, result) }
+  claim if fails { is_faulty(document, convention, form, listed) }
+
+  locator = Locator(document, convention)
+  Batch(listed.map(excerpt => read_change(locator, form, excerpt)))
+}
+
+fn read_change(locator: Locator, form: Form, excerpt: Excerpt) -> Change {
+  claim if succeeds {
+    is_change_for(locator.ruler.document, locator.convention(), form, excerpt, result)
+  }
+
+  claim if fails {
+    is_invalid(locator.ruler.document, locator.convention(), form, excerpt.place)
+  }
+
+  number = excerpt.number
+  span = locator.read(excerpt.place) catch problem {
+    fail BadEdit { number, reason: explain(locator, problem) }
+  }
+
+  (start, end) = (span.start, span.last_boundary())
+  if form == :json {
+    refuse_inside_crlf(locator, number, excerpt.place.start, start)
+    refuse_inside_crlf(locator, number, excerpt.place.end else excerpt.place.start, end)
+  }
+
+  Change { start, end, inserted: excerpt.chars, number }
+}
+
+// In the protocol, a line's text ends before its CR LF. `position` is how the edit wrote
+// `boundary`.
+fn refuse_inside_crlf(locator: Locator, number: Int, position: Position, boundary: Int) {
+  if not locator.ruler.document.is_crlf_at(boundary - 1) { return }
+  reason = explain(locator, :missed(position, :past_line_end(boundary - 1)))
+  fail BadEdit { number, reason: "{reason}, and would cut a CR LF in two" }
+}
+
+// The rest is for the claims.
+
+pub spec fn are_batches_for(
+  original: Document,
+  convention: Convention,
+  form: Form,
+  edits: [List<Excerpt>],
+  batches: [Batch],
+) -> Bool {
+  batches.size == edits.size
+    and all_apply(batches, original.chars)
+    and every index, batch in batches {
+      any current: Document {
+        is_after(original, batches[..index], current)
+          and is_batch_for(current, convention, form, edits[index], batch)
+      }
+    }
+}
+
+spec fn is_batch_for(
+  document: Document,
+  convention: Convention,
+  form: Form,
+  listed: [Excerpt],
+  batch: Batch,
+) -> Bool {
+  any changes: List<Change> {
+    are_changes_for(document, convention, form, listed, changes) and batch.is_made_of(changes)
+  }
+}
+
+spec fn is_faulty(
+  document: Document,
+  convention: Convention,
+  form: Form,
+  listed: [Excerpt],
+) -> Bool {
+  any excerpt in listed { is_invalid(document, convention, form, excerpt.place) }
+    or any changes: List<Change> {
+      are_changes_for(document, convention, form, listed, changes) and has_overlap(changes)
+    }
+}
+
+spec fn is_invalid(document: Document, convention: Convention, form: Form, place: Place) -> Bool {
+  names_nothing(document, convention, place) or any span: Span {
+    reads_as(document, convention, place, span) and not may_edit(document, form, span)
+  }
+}
+
+spec fn are_changes_for(
+  document: Document,
+  convention: Convention,
+  form: Form,
+  listed: [Excerpt],
+  changes: [Change],
+) -> Bool {
+  changes.size == listed.size and every index, change in changes {
+    is_change_for(document, convention, form, listed[index], change)
+  }
+}
+
+spec fn is_change_for(
+  document: Document,
+  convention: Convention,
+  form: Form,
+  excerpt: Excerpt,
+  change: Change,
+) -> Bool {
+  span = Span {
+    start: change.start,
+    end: if excerpt.place.end is none { none } else { change.end },
+  }
+
+  reads_as(document, convention, excerpt.place, span)
+    and may_edit(document, form, span)
+    and change.end == last_boundary_of(span)
+    and change.inserted == excerpt.chars
+    and change.number == excerpt.number
+}
+
+// The protocol has no place between a CR and its LF.
+spec fn may_edit(document: Document, form: Form, span: Span) -> Bool {
+  form != :json
+    or not (splits_crlf(document, span.start) or splits_crlf(document, last_boundary_of(span)))
+}
+
+pub spec fn is_after(original: Document, batches: [Batch], edited: Document) -> Bool {
+  edited.chars == after_all(batches, original.chars) and identical(edited.widths, original.widths)
+}
