@@ -6,7 +6,8 @@ import ./convention { Convention }
 import ./convert { convert, express, is_answer_for }
 import ./counting { Document }
 import ./detect { explains_all, fitting, true_convention_is_found, unexplained }
-import ./edit_lists { EditList, Form }
+import ./edit_forms { Form }
+import ./edit_lists { EditList }
 import ./editing { are_batches_for, is_after, make_edits }
 import ./excerpts { Excerpt }
 import ./locator { Locator, Span }

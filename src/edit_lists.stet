@@ -1,18 +1,12 @@
 // Reads a list of edits into its batches.
+import ./convention { Convention }
+import ./counting { Document }
+import ./edit_forms { Form }
 import ./entries
 import ./excerpts { Excerpt, parse_entry }
 import ./json_edits
 
-// What comes before an edit's number: after its file's name, and in a sentence.
-pub table Form | label: Str | phrase: Str {
-  lines        | "line"     | "the edit on line"
-  json         | "edit"     | "edit"
-}
-
-pub fn Form.mention(self, number: Int) -> Text { "{@phrase} {number}" }
-
 pub data EditList { form: Form, batches: List<List<Excerpt>> }
-pub data BadEdit { number: Int, reason: Text }
 
 // In a plain list without `has_batches`, each edit is a batch of its own.
 pub fn EditList.parse(source: Str, has_batches: Bool) -> EditList {
@@ -26,6 +20,14 @@ pub fn EditList.parse(source: Str, has_batches: Bool) -> EditList {
   // An empty batch does nothing, but would cost a count of the text and a step for every place.
   batches.retain(batch => not batch.is_empty())
   EditList { form, batches }
+}
+
+// How the edits are counted if there's no --edits-in. `source` is how the places are counted.
+pub fn EditList.default_convention(self, document: Document, source: Convention) -> Convention {
+  match @form {
+    :lines => source
+    :json => json_edits.assumed_convention(document, @batches)
+  }
 }
 
 fn parse_batches(source: Str) -> List<List<Excerpt>> {

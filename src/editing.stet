@@ -3,11 +3,12 @@ import ./batches { Batch, has_overlap }
 import ./changes { Change, after_all, all_apply }
 import ./convention { Convention }
 import ./counting { Document }
-import ./edit_lists { BadEdit, Form }
+import ./edit_forms { BadEdit, Form }
 import ./excerpts { Excerpt }
+import ./json_edits { is_inside_crlf, refuse_inside_crlf }
 import ./locator { Locator, Span }
-import ./meaning { last_boundary_of, names_nothing, reads_as, splits_crlf }
-import ./places { Place, Position }
+import ./meaning { last_boundary_of, names_nothing, reads_as }
+import ./places { Place }
 import ./report { explain }
 
 // Each edit's place is read in the text that the batches before its own left.
@@ -68,24 +69,11 @@ fn read_change(locator: Locator, form: Form, excerpt: Excerpt) -> Change {
 
   number = excerpt.number
   span = locator.read(excerpt.place) catch problem {
-    fail BadEdit { number, reason: explain(locator, problem) }
+    fail BadEdit { form, number, reason: explain(locator, problem) }
   }
 
-  (start, end) = (span.start, span.last_boundary())
-  if form == :json {
-    refuse_inside_crlf(locator, number, excerpt.place.start, start)
-    refuse_inside_crlf(locator, number, excerpt.place.end else excerpt.place.start, end)
-  }
-
-  Change { start, end, inserted: excerpt.chars, number }
-}
-
-// In the protocol, a line's text ends before its CR LF. `position` is how the edit wrote
-// `boundary`.
-fn refuse_inside_crlf(locator: Locator, number: Int, position: Position, boundary: Int) {
-  if not locator.ruler.document.is_crlf_at(boundary - 1) { return }
-  reason = explain(locator, :missed(position, :past_line_end(boundary - 1)))
-  fail BadEdit { number, reason: "{reason}, and would cut a CR LF in two" }
+  if form == :json { refuse_inside_crlf(locator, excerpt, span) }
+  Change { start: span.start, end: span.last_boundary(), inserted: excerpt.chars, number }
 }
 
 // The rest is for the claims.
@@ -168,10 +156,8 @@ spec fn is_change_for(
     and change.number == excerpt.number
 }
 
-// The protocol has no place between a CR and its LF.
 spec fn may_edit(document: Document, form: Form, span: Span) -> Bool {
-  form != :json
-    or not (splits_crlf(document, span.start) or splits_crlf(document, last_boundary_of(span)))
+  form != :json or not is_inside_crlf(document, span)
 }
 
 pub spec fn is_after(original: Document, batches: [Batch], edited: Document) -> Bool {

@@ -1,10 +1,14 @@
 // Reads edits in the Language Server Protocol's form: an array of them, or an array of such arrays.
+// The rules that only these edits have are here too.
 import json { Node }
 import ./convention { Convention, Numbering }
 import ./counting { Counting, Document, byte_order_mark }
-import ./edit_lists { BadEdit }
+import ./edit_forms { BadEdit }
 import ./excerpts { Excerpt }
+import ./locator { Locator, Span }
+import ./meaning { last_boundary_of, splits_crlf }
 import ./places { Place, Position }
+import ./report { explain }
 
 const protocol_convention = Convention {
   counting: Counting { unit: :utf16, by_line: true },
@@ -22,10 +26,25 @@ pub fn assumed_convention(document: Document, batches: [List<Excerpt>]) -> Conve
     doubtful = batch.first_where(excerpt => excerpt.place.start.line == 0) else continue
     doubt = "it's on line 0, and can't show whether the file's byte order mark was counted"
     advice = "Give --edits-in line:utf16, or line:utf16,bom=0 if your editor hides the mark"
-    fail BadEdit { number: doubtful.number, reason: "{doubt}. {advice}" }
+    fail bad_edit(doubtful.number, "{doubt}. {advice}")
   }
 
   protocol_convention
+}
+
+// In the protocol, a line's text ends before its CR LF, so no edit can start or end inside one.
+// `span` is what `locator` read the edit's place as.
+pub fn refuse_inside_crlf(locator: Locator, excerpt: Excerpt, span: Span) {
+  claim fails == is_inside_crlf(locator.ruler.document, span)
+
+  place = excerpt.place
+  ends = [(place.start, span.start), (place.end else place.start, span.last_boundary())]
+  for (position, boundary) in ends {
+    if locator.ruler.document.is_crlf_at(boundary - 1) {
+      reason = explain(locator, :missed(position, :past_line_end(boundary - 1)))
+      fail bad_edit(excerpt.number, "{reason}, and would cut a CR LF in two")
+    }
+  }
 }
 
 pub fn parse(source: Str) -> List<List<Excerpt>> {
@@ -51,17 +70,16 @@ fn read_batches(root: Node) -> List<List<Excerpt>> {
 }
 
 fn read_edit(item: Node, number: Int) -> Excerpt {
-  if item.has_duplicate_names() { fail BadEdit { number, reason: "a field is given twice" } }
+  if item.has_duplicate_names() { fail bad_edit(number, "a field is given twice") }
 
   place = Place {
     start: read_position(item, "start", number),
     end: read_position(item, "end", number),
   }
 
-  text = item.at("newText").as_text()
-    else fail BadEdit { number, reason: "expected a string in newText" }
+  text = item.at("newText").as_text() else fail bad_edit(number, "expected a string in newText")
   if json.has_lone_surrogate(item.as_written()) {
-    fail BadEdit { number, reason: "it has half of a surrogate pair" }
+    fail bad_edit(number, "it has half of a surrogate pair")
   }
 
   Excerpt { number, place, chars: text.char_list() }
@@ -80,5 +98,14 @@ fn read_count(item: Node, end: Str, name: Str, number: Int) -> Int {
     return count
   }
 
-  fail BadEdit { number, reason: "expected a whole number, from 0, in range.{end}.{name}" }
+  fail bad_edit(number, "expected a whole number, from 0, in range.{end}.{name}")
+}
+
+fn bad_edit(number: Int, reason: Str) -> BadEdit { BadEdit { form: :json, number, reason } }
+
+// The rest is for the claims.
+
+// True if the span starts or ends between a CR and its LF.
+pub spec fn is_inside_crlf(document: Document, span: Span) -> Bool {
+  splits_crlf(document, span.start) or splits_crlf(document, last_boundary_of(span))
 }

@@ -31,6 +31,7 @@ test "a faulty edit is named" {
 test "a line or a character has to be a whole number" {
   count = each("-1", "1.5", "1.0", `"4"`, `"9007199254740993"`, "9223372036854775808", "null")
   expect parse("[{good.replace("4", count)}]") fails BadEdit {
+    form: :json,
     number: 1,
     reason: "expected a whole number, from 0, in range.end.character",
   }

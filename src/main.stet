@@ -8,10 +8,11 @@ import ./changes { Side }
 import ./commands { Carrying, NoFit }
 import ./convention { Convention, parse_tabs }
 import ./counting { Document, Tabs }
-import ./edit_lists { BadEdit, EditList, Form }
+import ./edit_forms { BadEdit, Form }
+import ./edit_lists { EditList }
 import ./entries { BadEntry }
 import ./excerpts { Excerpt }
-import ./json_edits { BadJson, assumed_convention }
+import ./json_edits { BadJson }
 import ./places { Place, place_forms }
 import ./report { Report }
 import ./widths { Widths }
@@ -169,17 +170,14 @@ fn run_carry(file: cli.File, edits: cli.File, places: [Text], options: CarryOpti
   edit_list = read_edits(edits, options.batches)
   wanted = read_places(places)
 
-  edits_in = given else match edit_list.form {
-    :lines => source
-    :json => assumed_convention(document, edit_list.batches) catch bad {
-      fail bad_edit(edits.text(), :json, bad)
-    }
-  }
+  edits_in = given else (edit_list.default_convention(document, source) catch bad {
+    fail bad_edit(edits.text(), bad)
+  })
 
   how = Carrying { source, edits_in, target, side: options.side }
   commands.carry_all(document, how, edit_list, wanted) catch e {
     fail match e {
-      BadEdit(bad) => bad_edit(edits.text(), edit_list.form, bad)
+      BadEdit(bad) => bad_edit(edits.text(), bad)
       Overlap(pair) => bad_pair(edits.text(), edit_list.form, pair)
     }
   }
@@ -224,7 +222,7 @@ fn read_edits(file: cli.File, has_batches: Bool) -> EditList {
   EditList.parse(source, has_batches) catch e {
     fail match e {
       BadEntry(bad) => bad_line(file.text(), bad)
-      BadEdit(bad) => bad_edit(file.text(), :json, bad)
+      BadEdit(bad) => bad_edit(file.text(), bad)
       BadJson(bad) => BadInput { message: "{file.text()}: {bad.reason}" }
     }
   }
@@ -255,8 +253,8 @@ fn bad_line(file_name: Str, bad: BadEntry) -> BadInput {
   BadInput { message: "{file_name}, line {bad.line_number}: {bad.reason}" }
 }
 
-fn bad_edit(file_name: Str, form: Form, bad: BadEdit) -> BadInput {
-  BadInput { message: "{file_name}, {form.label} {bad.number}: {bad.reason}" }
+fn bad_edit(file_name: Str, bad: BadEdit) -> BadInput {
+  BadInput { message: "{file_name}, {bad.form.label} {bad.number}: {bad.reason}" }
 }
 
 fn bad_pair(file_name: Str, form: Form, pair: Overlap) -> BadInput {

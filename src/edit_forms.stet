@@ -1,0 +1,13 @@
+// The two forms that a list of edits can be written in. The form decides which edits are valid,
+// since json_edits.stet has rules of its own, and what messages call them.
+
+// `label` comes before an edit's number after its file's name, and `phrase` does in a sentence.
+pub table Form | label: Str | phrase: Str {
+  lines        | "line"     | "the edit on line"
+  json         | "edit"     | "edit"
+}
+
+pub fn Form.mention(self, number: Int) -> Text { "{@phrase} {number}" }
+
+// An edit that can't be read or made.
+pub data BadEdit { form: Form, number: Int, reason: Text }
