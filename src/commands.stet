@@ -6,7 +6,7 @@ import ./convention { Convention }
 import ./convert { convert, express, is_answer_for }
 import ./counting { Document }
 import ./detect { explains_all, fitting, true_convention_is_found, unexplained }
-import ./edit_forms { Form }
+import ./edit_forms { Form, Notation }
 import ./edit_lists { EditList }
 import ./editing { are_batches_for, is_after, make_edits }
 import ./excerpts { Excerpt }
@@ -119,18 +119,21 @@ pub data Carrying { source: Convention, edits_in: Convention, target: Convention
 
 // Fails with BadEdit or Overlap if an edit can't be made, since no answer would then be right.
 pub fn carry_all(document: Document, how: Carrying, edits: EditList, places: [Place]) -> Report {
+  spec written_in = Notation { form: edits.form, convention: how.edits_in }
+
   // A place is read in the original text, carried through every edit, and written in the final one.
   claim before add_fate(_, place, span, fate, used, _) {
     reads_as(document, how.source, place, span)
       and used.convention() == how.target
       and any made: List<Batch> {
-        are_batches_for(document, how.edits_in, edits.form, edits.batches, made)
+        are_batches_for(document, written_in, edits.batches, made)
           and is_after(document, made, used.ruler.document)
           and fate == carry(span, made, how.side)
       }
   }
 
-  (edited, batches) = make_edits(document, how.edits_in, edits.form, edits.batches)
+  notation = Notation { form: edits.form, convention: how.edits_in }
+  (edited, batches) = make_edits(document, notation, edits.batches)
   reader = Locator(document, how.source)
   writer = Locator(edited, how.target)
   var report = Report {}

@@ -1,5 +1,6 @@
 // The two forms that a list of edits can be written in. The form decides which edits are valid,
 // since json_edits.stet has rules of its own, and what messages call them.
+import ./convention { Convention }
 
 // `label` comes before an edit's number after its file's name, and `phrase` does in a sentence.
 pub table Form | label: Str | phrase: Str {
@@ -8,6 +9,9 @@ pub table Form | label: Str | phrase: Str {
 }
 
 pub fn Form.mention(self, number: Int) -> Text { "{@phrase} {number}" }
+
+// All that it takes to know what an edit's place means, and whether it's valid.
+pub data Notation { form: Form, convention: Convention }
 
 // An edit that can't be read or made.
 pub data BadEdit { form: Form, number: Int, reason: Text }

@@ -170,12 +170,11 @@ fn run_carry(file: cli.File, edits: cli.File, places: [Text], options: CarryOpti
   edit_list = read_edits(edits, options.batches)
   wanted = read_places(places)
 
-  edits_in = given else (edit_list.default_convention(document, source) catch bad {
-    fail bad_edit(edits.text(), bad)
-  })
-
-  how = Carrying { source, edits_in, target, side: options.side }
-  commands.carry_all(document, how, edit_list, wanted) catch e {
+  {
+    edits_in = given else edit_list.default_convention(document, source)
+    how = Carrying { source, edits_in, target, side: options.side }
+    commands.carry_all(document, how, edit_list, wanted)
+  } catch e {
     fail match e {
       BadEdit(bad) => bad_edit(edits.text(), bad)
       Overlap(pair) => bad_pair(edits.text(), edit_list.form, pair)
