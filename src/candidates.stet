@@ -17,22 +17,21 @@ pub const usual_tab_settings: List<Tabs> = [
   :fixed(8),
 ]
 
-pub data Search {
+// A tool's samples, and what decides which conventions are tried on them.
+pub type Search {
+  pub readonly samples: List<Excerpt>,
   tabs: List<Tabs>,  // A tab is also tried as a single unit.
-  has_widths: Bool,
-  has_range_sample: Bool,        // Single positions say nothing about ends.
+  pub readonly has_widths: Bool,
+  pub readonly has_range_sample: Bool,  // Single positions say nothing about ends.
   has_line_ending_sample: Bool,  // Within lines, only a sample at a line ending can show crlf=1.
 }
+  claim @has_range_sample == has_a_range(@samples)
+  claim @has_line_ending_sample == any sample in @samples { may_touch_line_ending(sample.chars) }
 
-pub fn Search.new(samples: [Excerpt], tabs: [Tabs], has_widths: Bool) -> Search {
-  claim result.suits(samples)
-
-  Search {
-    tabs,
-    has_widths,
-    has_range_sample: samples.any(sample => sample.place.end is not none),
-    has_line_ending_sample: samples.any(sample => may_touch_line_ending(sample.chars)),
-  }
+pub fn Search.new(take samples: List<Excerpt>, tabs: [Tabs], has_widths: Bool) -> Search {
+  has_range_sample = samples.any(sample => sample.place.end is not none)
+  has_line_ending_sample = samples.any(sample => may_touch_line_ending(sample.chars))
+  Search { samples, tabs, has_widths, has_range_sample, has_line_ending_sample }
 }
 
 fn may_touch_line_ending(word: [Char]) -> Bool {
@@ -137,12 +136,8 @@ fn ends(counting: Counting, search: Search) -> List<End> {
 
 // The rest is for the claims.
 
-// True if the search allows for all that these samples can show.
-pub spec fn Search.suits(self, samples: [Excerpt]) -> Bool {
-  every sample in samples {
-    (@has_range_sample or sample.place.end is none)
-      and (@has_line_ending_sample or not may_touch_line_ending(sample.chars))
-  }
+pub spec fn has_a_range(samples: [Excerpt]) -> Bool {
+  any sample in samples { sample.place.end is not none }
 }
 
 // Every convention that's in scope is tried, in its plain form.

@@ -1,6 +1,8 @@
 // What each command does, once its inputs have been read.
 import ./batches { Batch }
-import ./candidates { Search, is_in_scope, is_tried, overlooks_crlf, plain_form_reads_alike }
+import ./candidates {
+  Search, has_a_range, is_in_scope, is_tried, overlooks_crlf, plain_form_reads_alike,
+}
 import ./changes { Fate, Side, carry }
 import ./convention { Convention }
 import ./convert { convert, express, is_answer_for }
@@ -9,7 +11,6 @@ import ./detect { explains_all, fitting, true_convention_is_found, unexplained }
 import ./edit_forms { Form, Notation }
 import ./edit_lists { EditList }
 import ./editing { are_batches_for, is_after, make_edits }
-import ./excerpts { Excerpt }
 import ./locator { Locator, Span }
 import ./meaning { names_span, reads_as }
 import ./places { Place }
@@ -53,17 +54,15 @@ pub data NoFit { remarks: List<Text> }
 pub fn convert_from_samples(
   document: Document,
   search: Search,
-  samples: [Excerpt],
   target: Convention,
   places: [Place],
 ) -> Report {
-  proved require search.suits(samples) and search.has_range_sample == has_a_range(samples)
-  claim succeeds == any source: Convention { is_fitting(document, search, samples, source) }
+  claim succeeds == any source: Convention { is_fitting(document, search, source) }
 
   // No answer is a guess: it's right in whichever of the fitting conventions the tool uses.
   claim before Report.add_answer(_, place, answer, _) {
     every source: Convention {
-      if is_fitting(document, search, samples, source) {
+      if is_fitting(document, search, source) {
         converts_to(document, source, target, place, answer.place, exactly: answer.is_exact)
       }
     }
@@ -72,22 +71,24 @@ pub fn convert_from_samples(
   // It's also right for the tool itself, which may have options that its samples don't show.
   claim before Report.add_answer(_, place, answer, _) {
     every tool: Convention {
-      if could_have_written(document, search, samples, tool) {
+      if could_have_written(document, search, tool) {
         converts_to(document, tool, target, place, answer.place, exactly: answer.is_exact)
       }
     }
   }
 
-  claim before Report.add_answer(_, place, _, _) { place.end is none or has_a_range(samples) }
+  claim before Report.add_answer(_, place, _, _) {
+    place.end is none or has_a_range(search.samples)
+  }
 
   // Any other answer is withheld only if a fitting convention has none, or two of them differ.
   claim before Report.add_refusal(_, place, _) {
-    (place.end is not none and not has_a_range(samples)) or any named: List<Convention> {
-      are_fitting(document, search, samples, named) and is_unsettled(document, named, target, place)
+    (place.end is not none and not has_a_range(search.samples)) or any named: List<Convention> {
+      are_fitting(document, search, named) and is_unsettled(document, named, target, place)
     }
   }
 
-  Detection { found, remarks } = find_conventions(document, search, samples)
+  Detection { found, remarks } = find_conventions(document, search)
   if found.is_empty() { fail NoFit { remarks } }
 
   var report = Report { remarks: found.map(source => source.name()) + remarks }
@@ -96,12 +97,12 @@ pub fn convert_from_samples(
       report.add_refusal(places[index], "ambiguous: no sample shows how ranges end")
     } else if seen.agreed() is some(answer) {
       prove every tool: Convention {
-        if could_have_written(document, search, samples, tool) {
+        if could_have_written(document, search, tool) {
           converts_to(document, tool, target, places[index], answer.place, exactly: answer.is_exact)
         }
       } by {
-        if could_have_written(document, search, samples, tool) {
-          true_convention_is_found(document, search, tool, samples)
+        if could_have_written(document, search, tool) {
+          true_convention_is_found(document, search, tool)
           plain_form_reads_alike(document, search, tool, places[index])
         }
       }
@@ -200,17 +201,15 @@ fn add_moved(
   report.add_answer(place, answer, warning)
 }
 
-pub fn detect_all(document: Document, search: Search, samples: [Excerpt]) -> Report {
-  proved require search.suits(samples)
-
+pub fn detect_all(document: Document, search: Search) -> Report {
   // The names that are printed are of just the conventions that are tried and explain every sample.
   claim any named: List<Convention> {
     result.text == list_names(named)
       and result.has_trouble == named.is_empty()
-      and are_fitting(document, search, samples, named)
+      and are_fitting(document, search, named)
   }
 
-  detection = find_conventions(document, search, samples)
+  detection = find_conventions(document, search)
   Report {
     text: list_names(detection.found),
     remarks: detection.remarks,
@@ -220,13 +219,13 @@ pub fn detect_all(document: Document, search: Search, samples: [Excerpt]) -> Rep
 
 data Detection { found: List<Convention>, remarks: List<Text> }
 
-fn find_conventions(document: Document, search: Search, samples: [Excerpt]) -> Detection {
-  claim are_fitting(document, search, samples, result.found)
+fn find_conventions(document: Document, search: Search) -> Detection {
+  claim are_fitting(document, search, result.found)
 
   tried = candidates.list(document, search)
-  found = fitting(document, tried, samples)
+  found = fitting(document, tried, search.samples)
   outcome = if found.is_empty() {
-    verdict.when_none(unexplained(document, tried, samples), tried.size)
+    verdict.when_none(unexplained(document, tried, search.samples), tried.size)
   } else {
     verdict.when_found(found, tried.size)
   }
@@ -238,38 +237,19 @@ fn list_names(found: [Convention]) -> Text { found.map(named => "{named.name()}\
 
 // The rest is for the claims.
 
-spec fn are_fitting(
-  document: Document,
-  search: Search,
-  samples: [Excerpt],
-  named: [Convention],
-) -> Bool {
+spec fn are_fitting(document: Document, search: Search, named: [Convention]) -> Bool {
   every convention: Convention {
-    named.has(convention) == is_fitting(document, search, samples, convention)
+    named.has(convention) == is_fitting(document, search, convention)
   }
 }
 
-spec fn is_fitting(
-  document: Document,
-  search: Search,
-  samples: [Excerpt],
-  convention: Convention,
-) -> Bool {
-  is_tried(document, search, convention) and explains_all(document, convention, samples)
+spec fn is_fitting(document: Document, search: Search, convention: Convention) -> Bool {
+  is_tried(document, search, convention) and explains_all(document, convention, search.samples)
 }
 
 // This leaves out only the tools that the README says the search can miss.
-spec fn could_have_written(
-  document: Document,
-  search: Search,
-  samples: [Excerpt],
-  tool: Convention,
-) -> Bool {
-  explains_all(document, tool, samples)
+spec fn could_have_written(document: Document, search: Search, tool: Convention) -> Bool {
+  explains_all(document, tool, search.samples)
     and is_in_scope(document, search, tool.counting)
     and not overlooks_crlf(search, tool.counting)
-}
-
-spec fn has_a_range(samples: [Excerpt]) -> Bool {
-  any sample in samples { sample.place.end is not none }
 }

@@ -4,6 +4,7 @@ import json
 import sim
 import server/scenarios { CommandResult, run_command }
 import ./changes { Change }
+import ./excerpts { Excerpt }
 import ./main as program
 import ./testing/model { Model, ShortText, all_spans, nameable, summarize }
 import ./testing/pins

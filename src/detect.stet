@@ -114,20 +114,14 @@ fn fits_at(locator: Locator, sample: Excerpt, start: Int) -> Bool {
 }
 
 // If the tool's own convention is in scope, its plain form is tried and fits, and so is named.
-pub proof fn true_convention_is_found(
-  document: Document,
-  search: Search,
-  convention: Convention,
-  samples: [Excerpt],
-) {
+pub proof fn true_convention_is_found(document: Document, search: Search, convention: Convention) {
   require is_in_scope(document, search, convention.counting)
-  require search.suits(samples)
-  require explains_all(document, convention, samples)
+  require explains_all(document, convention, search.samples)
 
   spec plain = plain_form(document, search, convention)
-  claim is_tried(document, search, plain) and explains_all(document, plain, samples)
+  claim is_tried(document, search, plain) and explains_all(document, plain, search.samples)
 
-  prove every sample in samples {
+  prove every sample in search.samples {
     every start in 0..=document.chars.size {
       if explains_at(document, convention, sample, start) {
         explains_at(document, plain, sample, start)

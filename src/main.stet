@@ -11,7 +11,7 @@ import ./counting { Document, Tabs }
 import ./edit_forms { BadEdit, Form }
 import ./edit_lists { EditList }
 import ./entries { BadEntry }
-import ./excerpts { Excerpt }
+import ./excerpts
 import ./json_edits { BadJson }
 import ./places { Place, place_forms }
 import ./report { Report }
@@ -157,9 +157,8 @@ fn run_convert_from_samples(
   tabs = read_tabs(options.tabs)
   target = read_convention("--to", options.target, options.widths)
   document = read_document(file, options.widths)
-  samples = read_samples(sample_file)
-  search = Search(samples, tabs, has_widths: options.widths is not none)
-  commands.convert_from_samples(document, search, samples, target, read_places(places))
+  search = read_search(sample_file, tabs, options.widths)
+  commands.convert_from_samples(document, search, target, read_places(places))
 }
 
 fn run_carry(file: cli.File, edits: cli.File, places: [Text], options: CarryOptions) -> Report {
@@ -185,9 +184,8 @@ fn run_carry(file: cli.File, edits: cli.File, places: [Text], options: CarryOpti
 fn run_detect(file: cli.File, sample_file: cli.File, options: DetectOptions) -> Report {
   tabs = read_tabs(options.tabs)
   document = read_document(file, options.widths)
-  samples = read_samples(sample_file)
-  search = Search(samples, tabs, has_widths: options.widths is not none)
-  commands.detect_all(document, search, samples)
+  search = read_search(sample_file, tabs, options.widths)
+  commands.detect_all(document, search)
 }
 
 fn read_tabs(settings: [Text]) -> List<Tabs> {
@@ -227,11 +225,12 @@ fn read_edits(file: cli.File, has_batches: Bool) -> EditList {
   }
 }
 
-fn read_samples(file: cli.File) -> List<Excerpt> {
+// `file` has the samples.
+fn read_search(file: cli.File, tabs: [Tabs], widths: cli.File?) -> Search {
   source = io.read_text(file.path())
   samples = excerpts.parse(source) catch e { fail bad_line(file.text(), e) }
   if samples.is_empty() { fail BadInput { message: "{file.text()} has no samples" } }
-  samples
+  Search(samples, tabs, has_widths: widths is not none)
 }
 
 fn read_places(arguments: [Text]) -> List<Place> {

@@ -29,18 +29,14 @@ fn sample_of(tool: Model, word: Str) -> Excerpt {
 
 test "following the advice singles out every tool" {
   document = document_of(text)
-  widest = Search {
-    tabs: usual_tab_settings,
-    has_widths: true,
-    has_range_sample: true,
-    has_line_ending_sample: true,
-  }
 
+  // A range at a line ending has the most conventions tried.
+  widest = Search(excerpts.parse(`3-5 "\r\n"`), usual_tab_settings, has_widths: true)
   convention = each(candidates.list(document, widest))
   tool = Model(text, convention)
   var samples: List<Excerpt> = [sample_of(tool, each("a", "f", "\n"))]
   loop {
-    report = detect_all(document, Search(samples, usual_tab_settings, has_widths: true), samples)
+    report = detect_all(document, Search(samples, usual_tab_settings, has_widths: true))
     if report.text.lines().size == 1 {
       // Within lines, crlf=1 is named only if a sample is at a line ending.
       hides_crlf = convention.counting.by_line and not samples.has(sample_of(tool, "\n"))
