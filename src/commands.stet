@@ -5,7 +5,7 @@ import ./candidates {
 }
 import ./changes { Fate, Side, carry }
 import ./convention { Convention }
-import ./convert { convert, express, is_answer_for }
+import ./convert { Answer, convert, express, is_answer_for }
 import ./counting { Document }
 import ./detect { explains_all, fitting, true_convention_is_found, unexplained }
 import ./edit_forms { Form, Notation }
@@ -14,7 +14,7 @@ import ./editing { are_batches_for, is_after, make_edits }
 import ./locator { Locator, Span }
 import ./meaning { names_span, reads_as }
 import ./places { Place }
-import ./readings { converts_to, is_unsettled }
+import ./readings { Readings, converts_to, is_unsettled }
 import ./report { Report, explain }
 import ./verdict
 
@@ -61,20 +61,12 @@ pub fn convert_from_samples(
 
   // No answer is a guess: it's right in whichever of the fitting conventions the tool uses.
   claim before Report.add_answer(_, place, answer, _) {
-    every source: Convention {
-      if is_fitting(document, search, source) {
-        converts_to(document, source, target, place, answer.place, exactly: answer.is_exact)
-      }
-    }
+    is_right_in_every_fit(document, search, target, place, answer)
   }
 
   // It's also right for the tool itself, which may have options that its samples don't show.
   claim before Report.add_answer(_, place, answer, _) {
-    every tool: Convention {
-      if could_have_written(document, search, tool) {
-        converts_to(document, tool, target, place, answer.place, exactly: answer.is_exact)
-      }
-    }
+    is_right_for_every_tool(document, search, target, place, answer)
   }
 
   claim before Report.add_answer(_, place, _, _) {
@@ -93,27 +85,28 @@ pub fn convert_from_samples(
 
   var report = Report { remarks: found.map(source => source.name()) + remarks }
   for index, seen in readings.collect(document, found, target, places) {
-    if places[index].end is not none and not search.has_range_sample {
-      report.add_refusal(places[index], "ambiguous: no sample shows how ranges end")
-    } else if seen.agreed() is some(answer) {
-      prove every tool: Convention {
-        if could_have_written(document, search, tool) {
-          converts_to(document, tool, target, places[index], answer.place, exactly: answer.is_exact)
-        }
-      } by {
-        if could_have_written(document, search, tool) {
-          true_convention_is_found(document, search, tool)
-          plain_form_reads_alike(document, search, tool, places[index])
-        }
-      }
-
-      report.add_answer(places[index], answer)
-    } else {
-      report.add_refusal(places[index], seen.reason())
+    place = places[index]
+    answer = settled_answer(search, place, seen) catch withheld {
+      report.add_refusal(place, withheld.reason)
+      continue
     }
+
+    proof answer_suits_the_tool(document, search, target, place, answer)
+    report.add_answer(place, answer)
   }
 
   report
+}
+
+type Withheld { reason: Text }
+
+// Samples settle a place if they show how to read it, and the conventions that fit agree on it.
+fn settled_answer(search: Search, place: Place, seen: Readings) -> Answer {
+  if place.end is not none and not search.has_range_sample {
+    fail Withheld { reason: "ambiguous: no sample shows how ranges end" }
+  }
+
+  seen.agreed() else fail Withheld { reason: seen.reason() }
 }
 
 pub data Carrying { source: Convention, edits_in: Convention, target: Convention, side: Side }
@@ -247,9 +240,61 @@ spec fn is_fitting(document: Document, search: Search, convention: Convention) -
   is_tried(document, search, convention) and explains_all(document, convention, search.samples)
 }
 
+spec fn is_right_in_every_fit(
+  document: Document,
+  search: Search,
+  target: Convention,
+  place: Place,
+  answer: Answer,
+) -> Bool {
+  every source: Convention {
+    if is_fitting(document, search, source) {
+      converts_to(document, source, target, place, answer.place, exactly: answer.is_exact)
+    }
+  }
+}
+
+spec fn is_right_for_every_tool(
+  document: Document,
+  search: Search,
+  target: Convention,
+  place: Place,
+  answer: Answer,
+) -> Bool {
+  every tool: Convention {
+    if could_have_written(document, search, tool) {
+      converts_to(document, tool, target, place, answer.place, exactly: answer.is_exact)
+    }
+  }
+}
+
 // This leaves out only the tools that the README says the search can miss.
 spec fn could_have_written(document: Document, search: Search, tool: Convention) -> Bool {
   explains_all(document, tool, search.samples)
     and is_in_scope(document, search, tool.counting)
     and not overlooks_crlf(search, tool.counting)
+}
+
+// The plain form of the tool's convention is one of those that fit, and reads the place as it does.
+proof fn answer_suits_the_tool(
+  document: Document,
+  search: Search,
+  target: Convention,
+  place: Place,
+  answer: Answer,
+) {
+  require place.end is none or has_a_range(search.samples)
+  require is_right_in_every_fit(document, search, target, place, answer)
+  claim is_right_for_every_tool(document, search, target, place, answer)
+
+  prove every tool: Convention {
+    if could_have_written(document, search, tool) {
+      converts_to(document, tool, target, place, answer.place, exactly: answer.is_exact)
+    }
+  } by {
+    if could_have_written(document, search, tool) {
+      true_convention_is_found(document, search, tool)
+      plain_form_reads_alike(document, search, tool, place)
+    }
+  }
 }
