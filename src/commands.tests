@@ -1,58 +1,13 @@
 // Runs the real main on drawn texts and conventions, and compares all of its answers with a
 // model's.
-import json
 import sim
-import server/scenarios { CommandResult, run_command }
+import server/scenarios { CommandResult }
 import ./changes { Change }
 import ./excerpts { Excerpt }
-import ./main as program
-import ./testing/model { Model, ShortText, all_spans, nameable, summarize }
+import ./testing/model { Few, Model, ShortText, nameable }
 import ./testing/pins
-import ./places { Position }
-import ./testing/runs { json_edit }
-import ./testing/texts { Piece, text_of, widths_table }
-
-// The command can read the files `text` and `list`.
-fn run_on(text: Str, list: Str, command: Str, places: [Place] = []) -> CommandResult {
-  files = [("text", text.bytes), ("list", list.bytes), ("widths", widths_table.bytes)]
-  input = places.map(place => "{place}\n").join("")
-  var outcome = CommandResult {}
-  scenarios.run(program.main, autostart: false, files: files, () => {
-    outcome = run_command("{command} --widths widths", input: input)
-  })
-
-  outcome
-}
-
-fn expect_answers(outcome: CommandResult, places: [Place], answers: [Text]) {
-  lines = summarize(outcome.stdout)
-  expect outcome.stderr == "" and lines.size == places.size
-  for index, place in places { expect lines[index] == "{place}\t{answers[index]}" }
-  expect outcome.exit_code == if answers.any(answer => answer.has('\t')) { 1 } else { 0 }
-}
-
-fn valid_places(model: Model, text: Str) -> List<Place> {
-  all_spans(text.char_count()).filter_map(span => model.write(span))
-}
-
-// A place, and those that are one unit or one line away at either end.
-fn with_near_misses(place: Place) -> List<Place> {
-  var found: List<Place> = [place]
-  for start in beside(place.start) { found.push(Place { ..place, start }) }
-  if place.end is some(written) {
-    for end in beside(written) { found.push(Place { ..place, end }) }
-  }
-
-  found
-}
-
-fn beside(position: Position) -> List<Position> {
-  [
-    Position { ..position, offset: max(position.offset - 1, 0) },
-    Position { ..position, offset: position.offset + 1 },
-    Position { ..position, line: (position.line else 0) + 1 },
-  ]
-}
+import ./testing/runs { expect_answers, json_edit, list_of, run_on }
+import ./testing/texts { Piece, joined, text_of }
 
 test "convert agrees with the model on every place, and on those that just miss" (
   pieces: ShortText,
@@ -62,13 +17,12 @@ test "convert agrees with the model on every place, and on those that just miss"
   (source, target) = (nameable(drawn.0), nameable(drawn.1))
   reader = Model(text, source)
   writer = Model(text, target)
-  asked = Set.of(valid_places(reader, text).flat_map(place => with_near_misses(place))).keys()
+  asked = reader.places_and_near_misses()
   answers = asked.map(place => writer.answer(reader.read(place) else return "-\tinvalid"))
   command = "convert text --from {source.name()} --to {target.name()}"
   expect_answers(run_on(text, "", command, asked), asked, answers)
 }
 
-type Few = Int where 0 <= it <= 2
 type FewPieces = List<Piece> where it.size <= 2
 data DrawnEdit { at: u8, removed: Few, inserted: FewPieces }
 type DrawnEdits = List<DrawnEdit> where it.size <= 5
@@ -145,13 +99,6 @@ fn is_inserted_in(inner: Change, outer: Change) -> Bool {
   inner.start == inner.end and outer.start < inner.start < outer.end
 }
 
-fn batch_lines(batch: [Excerpt]) -> Text {
-  batch.map(excerpt => excerpt_line(excerpt.place, excerpt.chars)).join("")
-}
-
-fn excerpt_line(place: Place, chars: [Char]) -> Text { "{place} {json.quote(joined(chars))}\n" }
-fn joined(chars: [Char]) -> Text { chars.map(char => "{char}").join("") }
-
 fn Script.json(self) -> Text {
   batches = @written.map(batch => {
     edits = batch.map(excerpt => json_edit("{excerpt.place}", joined(excerpt.chars)))
@@ -169,7 +116,7 @@ fn expect_carried(text: Str, script: Script, list: Str, options: Str, drawn: Car
   blame = if script.form == :json { "edit" } else { "the edit on line" }
   reader = Model(text, source)
   writer = Model(script.text, target)
-  asked = valid_places(reader, text)
+  asked = reader.valid_places()
   answers = asked.map(place => {
     span = reader.read(place) else panic("the model reads what it writes")
     match pins.fate_of(text.char_count(), span, script.meant, drawn.side) {
@@ -204,7 +151,7 @@ test "carry agrees with the model on every position and range" (
     script.add_batch([each_edit], nameable(drawn.edits_in), has_separators: false)
   }
 
-  list = script.written.map(batch_lines).join("")
+  list = script.written.map(list_of).join("")
   expect_carried(text, script, list, edits_in_option(drawn), drawn)
 }
 
@@ -219,7 +166,7 @@ test "carry agrees with the model through batches" (
     script.add_batch(batch, nameable(drawn.edits_in), has_separators: true)
   }
 
-  list = script.written.map(batch_lines).join("---\n")
+  list = script.written.map(list_of).join("---\n")
   expect_carried(text, script, list, "--batches {edits_in_option(drawn)}", drawn)
 }
 
@@ -292,7 +239,7 @@ test "a batch is refused just if it has an overlap, and the edits that are named
   }))
 
   command = "carry text list --batches --from {nameable(convention).name()}"
-  outcome = run_on(text, batch_lines(edits.map(pair => pair.0)), command)
+  outcome = run_on(text, list_of(edits.map(pair => pair.0)), command)
   expect if refusals.is_empty() { outcome == CommandResult {} } else { refusals.has(outcome) }
 }
 
@@ -369,7 +316,7 @@ test "detect finds a drawn tool, and names just the conventions that the model s
     samples.all(sample => other.explains(sample.place, sample.chars))
   })
 
-  list = samples.map(sample => excerpt_line(sample.place, sample.chars)).join("")
+  list = list_of(samples)
   outcome = run_on(text, list, "detect text list")
   named = outcome.stdout.lines().map(name => "{name}")
   expect outcome.exit_code == 0 and named.sorted() == expected.sorted()
@@ -388,13 +335,14 @@ test "detect singles out every tool that it tries, given enough samples" with sc
   model = Model(text, Convention.parse(tool))
 
   // Only a sample at the byte order mark tells utf16 from utf16@1,bom=0.
-  var list = excerpt_line(try model.write(Span { start: 0, end: none }), chars[..1])
-  for start in 1..chars.size {
-    list.add(excerpt_line(try model.write(Span { start, end: start + 1 }), [chars[start]]))
+  var samples = List<Excerpt>()
+  for start, char in chars {
+    span = Span { start, end: if start == 0 { none } else { start + 1 } }
+    samples.push(Excerpt { number: 0, place: try model.write(span), chars: [char] })
   }
 
   // The table gives a byte order mark no width, so bom=0 can't show in columns.
-  named = run_on(text, list, "detect text list").stdout
+  named = run_on(text, list_of(samples), "detect text list").stdout
   if tool.contains("column") {
     expect named.lines().has(tool)
     expect named.replace(",bom=0", "") == "{tool}\n".replace(",bom=0", "").repeat(2)
@@ -409,8 +357,8 @@ test "with no --tabs, a search runs as if the usual settings were listed in orde
 ) with scenarios {
   text = "\t{text_of(pieces)}"
   tool = sim.one_of(names_tried(text, drawn.any(sample => sample.is_range)))
-  list = batch_lines(samples_of(text, tool, drawn))
-  asked = valid_places(Model(text, Convention.parse(tool)), text)
+  list = list_of(samples_of(text, tool, drawn))
+  asked = Model(text, Convention.parse(tool)).valid_places()
   listed = usual_tab_names.words().map(setting => "--tabs {setting}").join(" ")
   for command in ["detect text list", "convert text --from-samples list --to byte"] {
     expect run_on(text, list, command, asked) == run_on(text, list, "{command} {listed}", asked)
@@ -426,9 +374,8 @@ test "converting from samples agrees with convert --from each name that detect p
   text = (if has_bom { "\u{feff}" } else { "" }) + text_of(pieces)
   tool = sim.one_of(names_tried(text, drawn.any(sample => sample.is_range)))
   samples = samples_of(text, tool, drawn)
-  list = batch_lines(samples)
-  valid = valid_places(Model(text, Convention.parse(tool)), text)
-  asked = Set.of(valid.flat_map(place => with_near_misses(place))).keys()
+  list = list_of(samples)
+  asked = Model(text, Convention.parse(tool)).places_and_near_misses()
 
   command = "convert text --to {nameable(target).name()}"
   detected = run_on(text, list, "detect text list")

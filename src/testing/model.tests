@@ -5,6 +5,7 @@ import ../locator { Span }
 import ../places { Place, Position }
 import ./texts { Piece, model_mark }
 
+pub type Few = Int where 0 <= it <= 2
 pub type ShortText = List<Piece> where it.size <= 10
 
 // Makes a drawn convention into one that can be written on a command line.
@@ -49,6 +50,14 @@ pub fn Model.explains(self, place: Place, word: [Char]) -> Bool {
   }
 
   false
+}
+
+pub fn Model.valid_places(self) -> List<Place> {
+  all_spans(@chars.size).filter_map(span => @write(span))
+}
+
+pub fn Model.places_and_near_misses(self) -> List<Place> {
+  Set.of(@valid_places().flat_map(place => with_near_misses(place))).keys()
 }
 
 // The fields that follow the question on a line of output, as `summarize` leaves them.
@@ -99,7 +108,7 @@ fn Model.position(self, mark: Mark) -> Position {
 }
 
 // Every position and range in a text of this size.
-pub fn all_spans(size: Int) -> List<Span> {
+fn all_spans(size: Int) -> List<Span> {
   var spans = List<Span>()
   for start in 0..=size {
     spans.push(Span { start, end: none })
@@ -107,4 +116,23 @@ pub fn all_spans(size: Int) -> List<Span> {
   }
 
   spans
+}
+
+// A place, and those that are one unit or one line away at either end.
+fn with_near_misses(place: Place) -> List<Place> {
+  var found: List<Place> = [place]
+  for start in beside(place.start) { found.push(Place { ..place, start }) }
+  if place.end is some(written) {
+    for end in beside(written) { found.push(Place { ..place, end }) }
+  }
+
+  found
+}
+
+fn beside(position: Position) -> List<Position> {
+  [
+    Position { ..position, offset: max(position.offset - 1, 0) },
+    Position { ..position, offset: position.offset + 1 },
+    Position { ..position, line: (position.line else 0) + 1 },
+  ]
 }

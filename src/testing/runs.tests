@@ -1,9 +1,11 @@
 // Runs the real main on a simulated machine, for the tests of each command.
 import json
 import server/scenarios { CommandResult, run_command, write_file }
+import ../excerpts { Excerpt }
 import ../main as program
 import ../places { Place }
-import ./texts { widths_table }
+import ./model { summarize }
+import ./texts { joined, widths_table }
 
 pub const lf_text = "\tcafé 😀 end\nsecond 語 line\n"
 pub const crlf_text = "\u{feff}ab\r\ne\u{301}x\r\n"
@@ -53,4 +55,29 @@ pub fn json_edit(range: Str, new_text: Str) -> Text {
   }
 
   json.object().object("range", ends).put("newText", new_text).finish()
+}
+
+// Runs one command on a machine of its own, which has the files text, list and widths.
+pub fn run_on(text: Str, list: Str, command: Str, places: [Place] = []) -> CommandResult {
+  files = [("text", text.bytes), ("list", list.bytes), ("widths", widths_table.bytes)]
+  input = places.map(place => "{place}\n").join("")
+  var outcome = CommandResult {}
+  scenarios.run(program.main, autostart: false, files: files, () => {
+    outcome = run_command("{command} --widths widths", input: input)
+  })
+
+  outcome
+}
+
+// Checks that each place got its line, as a model words it, and that the exit code follows.
+pub fn expect_answers(outcome: CommandResult, places: [Place], answers: [Text]) {
+  lines = summarize(outcome.stdout)
+  expect outcome.stderr == "" and lines.size == places.size
+  for index, place in places { expect lines[index] == "{place}\t{answers[index]}" }
+  expect outcome.exit_code == if answers.any(answer => answer.has('\t')) { 1 } else { 0 }
+}
+
+// Writes edits or samples as a list, with one on each line.
+pub fn list_of(excerpts: [Excerpt]) -> Text {
+  excerpts.map(excerpt => "{excerpt.place} {json.quote(joined(excerpt.chars))}\n").join("")
 }

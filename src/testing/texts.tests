@@ -19,6 +19,8 @@ pub table Piece | text: Str {
 
 pub fn text_of(pieces: [Piece]) -> Text { pieces.map(piece => piece.text).join("") }
 
+pub fn joined(chars: [Char]) -> Text { chars.map(char => "{char}").join("") }
+
 pub fn document_of(text: Str) -> Document {
   Document { chars: text.char_list(), widths: Widths.parse(widths_table) }
 }
