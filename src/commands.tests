@@ -1,6 +1,5 @@
 // Runs the real main on drawn texts and conventions, and compares all of its answers with a
 // model's.
-import sim
 import server/scenarios { CommandResult }
 import ./changes { Change }
 import ./excerpts { Excerpt }
@@ -8,6 +7,7 @@ import ./testing/model { Few, Model, ShortText, nameable }
 import ./testing/pins
 import ./testing/runs { expect_answers, json_edit, list_of, run_on }
 import ./testing/texts { Piece, joined, text_of }
+import ./testing/tools { DrawnSamples, draw_tool, names_tried, usual_tab_names }
 
 test "convert agrees with the model on every place, and on those that just miss" (
   pieces: ShortText,
@@ -243,87 +243,26 @@ test "a batch is refused just if it has an overlap, and the edits that are named
   expect if refusals.is_empty() { outcome == CommandResult {} } else { refusals.has(outcome) }
 }
 
-const usual_tab_names = "2 4 8 fixed-2 fixed-4 fixed-8"
-
-// Spells out the names that README.md and NOTES.md say are tried on a text, with no --tabs.
-fn names_tried(
-  text: Str,
-  has_range_sample: Bool,
-  has_line_ending_sample: Bool = true,
-) -> List<Text> {
-  crlf = if text.contains("\r\n") { "|,crlf=1" } else { "" }
-  tab_options = usual_tab_names.words().map(setting => "|,tabs={setting}").join("")
-  var found = List<Text>()
-  for unit in ["byte", "utf16", "char", "column"] {
-    if unit != "column" { found += combinations([unit, "|@1", crlf]) }
-
-    tabs = match (unit, text.has('\t')) {
-      ("column", true) => ",tabs=1{tab_options}"
-      ("column", false) => ",tabs=8"
-      (_, true) => tab_options
-      (_, false) => ""
-    }
-
-    line_crlf = if has_line_ending_sample and unit != "column" { crlf } else { "" }
-    found += combinations(["line:|line@1:", unit, "|@1", tabs, line_crlf])
-  }
-
-  bom = if text.starts_with("\u{feff}") { "|,bom=0" } else { "" }
-  found.flat_map(name => {
-    is_one_unit_each = name.contains("char") and not name.contains("tabs")
-    ends = if is_one_unit_each { "|,end=last-char" } else { "|,end=last-unit|,end=last-char" }
-    combinations([name, bom, if has_range_sample { ends } else { "" }])
-  })
-}
-
-// Joins one choice from each part, in every way. A part has | between its choices.
-fn combinations(parts: [Str]) -> List<Text> {
-  first = parts.first() else return [""]
-  rests = combinations(parts[1..])
-  first.split('|').list().flat_map(choice => rests.map(rest => choice + rest))
-}
-
-data DrawnSample { at: u8, size: Few, is_range: Bool }
-type DrawnSamples = List<DrawnSample> where 1 <= it.size <= 4
-
-fn samples_of(text: Str, tool: Str, drawn: [DrawnSample]) -> List<Excerpt> {
-  chars = text.char_list()
-  model = Model(text, Convention.parse(tool))
-  drawn.map(sample => {
-    start = Int(sample.at) % (chars.size + 1)
-    end = min(start + sample.size, chars.size)
-    range = if sample.is_range { model.write(Span { start, end }) } else { none }
-    place = range else model.write(Span { start, end: none }) else panic("a position has a name")
-    Excerpt { number: 0, place, chars: chars[start..end] }
-  })
-}
-
 test "detect finds a drawn tool, and names just the conventions that the model says fit" (
   pieces: ShortText,
   has_bom: Bool,
   drawn: DrawnSamples,
 ) with scenarios {
   text = (if has_bom { "\u{feff}" } else { "" }) + text_of(pieces)
-  tool = sim.one_of(names_tried(text, drawn.any(sample => sample.is_range)))
-  samples = samples_of(text, tool, drawn)
-  has_range_sample = samples.any(sample => sample.place.end is not none)
-  has_line_ending_sample = samples.map(sample => joined(sample.chars)).any(word => {
-    word == "" or word.starts_with("\n") or word.ends_with("\r") or word.ends_with("\n")
-  })
-
-  expected = names_tried(text, has_range_sample, has_line_ending_sample).filter(name => {
+  tool = draw_tool(text, drawn)
+  tried = names_tried(text, tool.has_range_sample(), tool.has_line_ending_sample())
+  expected = tried.filter(name => {
     other = Model(text, Convention.parse(name))
-    samples.all(sample => other.explains(sample.place, sample.chars))
+    tool.samples.all(sample => other.explains(sample.place, sample.chars))
   })
 
-  list = list_of(samples)
-  outcome = run_on(text, list, "detect text list")
+  outcome = run_on(text, list_of(tool.samples), "detect text list")
   named = outcome.stdout.lines().map(name => "{name}")
   expect outcome.exit_code == 0 and named.sorted() == expected.sorted()
 
   // The tool is named without the options that these samples can't show.
-  shown = if has_range_sample { tool[..] } else { tool.cut_text(",end").0 }
-  hides_crlf = tool.starts_with("line") and not has_line_ending_sample
+  shown = if tool.has_range_sample() { tool.name[..] } else { tool.name.cut_text(",end").0 }
+  hides_crlf = tool.name.starts_with("line") and not tool.has_line_ending_sample()
   expect named.has(if hides_crlf { shown.replace(",crlf=1", "") } else { shown })
 }
 
@@ -356,9 +295,9 @@ test "with no --tabs, a search runs as if the usual settings were listed in orde
   drawn: DrawnSamples,
 ) with scenarios {
   text = "\t{text_of(pieces)}"
-  tool = sim.one_of(names_tried(text, drawn.any(sample => sample.is_range)))
-  list = list_of(samples_of(text, tool, drawn))
-  asked = Model(text, Convention.parse(tool)).valid_places()
+  tool = draw_tool(text, drawn)
+  list = list_of(tool.samples)
+  asked = tool.model.valid_places()
   listed = usual_tab_names.words().map(setting => "--tabs {setting}").join(" ")
   for command in ["detect text list", "convert text --from-samples list --to byte"] {
     expect run_on(text, list, command, asked) == run_on(text, list, "{command} {listed}", asked)
@@ -372,10 +311,9 @@ test "converting from samples agrees with convert --from each name that detect p
   target: Convention,
 ) with scenarios {
   text = (if has_bom { "\u{feff}" } else { "" }) + text_of(pieces)
-  tool = sim.one_of(names_tried(text, drawn.any(sample => sample.is_range)))
-  samples = samples_of(text, tool, drawn)
-  list = list_of(samples)
-  asked = Model(text, Convention.parse(tool)).places_and_near_misses()
+  tool = draw_tool(text, drawn)
+  list = list_of(tool.samples)
+  asked = tool.model.places_and_near_misses()
 
   command = "convert text --to {nameable(target).name()}"
   detected = run_on(text, list, "detect text list")
@@ -386,10 +324,9 @@ test "converting from samples agrees with convert --from each name that detect p
   outcome = run_on(text, list, "{command} --from-samples list", asked)
   lines = outcome.stdout.lines()
   expect outcome.stderr == detected.stdout + detected.stderr and lines.size == asked.size
-  has_range_sample = samples.any(sample => sample.place.end is not none)
   for index, place in asked {
     expect lines[index]
-      == if has_range_sample or place.end is none {
+      == if tool.has_range_sample() or place.end is none {
         merged(by_hand.map(output => output[index]))
       } else {
         "{place}\t-\tambiguous: no sample shows how ranges end"
