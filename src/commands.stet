@@ -5,48 +5,18 @@ import ./candidates {
 }
 import ./changes { Fate, Side, carry }
 import ./convention { Convention }
-import ./convert { Answer, convert, express, is_answer_for }
+import ./convert { Answer, express, is_answer_for }
 import ./counting { Document }
 import ./detect { explains_all, fitting, true_convention_is_found, unexplained }
 import ./edit_forms { Form, Notation }
 import ./edit_lists { EditList }
 import ./editing { are_batches_for, is_after, make_edits }
 import ./locator { Locator, Span }
-import ./meaning { names_span, reads_as }
+import ./meaning { reads_as }
 import ./places { Place }
 import ./readings { Readings, converts_to, is_unsettled }
 import ./report { Report, explain }
 import ./verdict
-
-pub fn convert_all(
-  document: Document,
-  source: Convention,
-  target: Convention,
-  places: [Place],
-) -> Report {
-  // Each answer names the same place as the question that it's printed beside.
-  claim before Report.add_answer(_, place, answer, _) {
-    any span: Span {
-      reads_as(document, source, place, span)
-        and names_span(document, target, answer.place, span)
-        and answer.is_exact == reads_as(document, target, answer.place, span)
-    }
-  }
-
-  reader = Locator(document, source)
-  writer = Locator(document, target)
-  var report = Report {}
-  for place in places {
-    answer = convert(reader, writer, place) catch problem {
-      report.add_refusal(place, explain(reader, problem))
-      continue
-    }
-
-    report.add_answer(place, answer)
-  }
-
-  report
-}
 
 // No convention explains every sample, and the remarks say why.
 pub data NoFit { remarks: List<Text> }

@@ -9,20 +9,6 @@ import ./testing/runs { expect_answers, json_edit, list_of, run_on }
 import ./testing/texts { Piece, joined, text_of }
 import ./testing/tools { DrawnSamples, draw_tool, names_tried, usual_tab_names }
 
-test "convert agrees with the model on every place, and on those that just miss" (
-  pieces: ShortText,
-  drawn: (Convention, Convention),
-) with scenarios {
-  text = text_of(pieces)
-  (source, target) = (nameable(drawn.0), nameable(drawn.1))
-  reader = Model(text, source)
-  writer = Model(text, target)
-  asked = reader.places_and_near_misses()
-  answers = asked.map(place => writer.answer(reader.read(place) else return "-\tinvalid"))
-  command = "convert text --from {source.name()} --to {target.name()}"
-  expect_answers(run_on(text, "", command, asked), asked, answers)
-}
-
 type FewPieces = List<Piece> where it.size <= 2
 data DrawnEdit { at: u8, removed: Few, inserted: FewPieces }
 type DrawnEdits = List<DrawnEdit> where it.size <= 5

@@ -6,6 +6,7 @@ import ./batches { Overlap }
 import ./candidates { Search, usual_tab_settings }
 import ./changes { Side }
 import ./commands { Carrying, NoFit }
+import ./commands/converting { convert_all }
 import ./convention { Convention, parse_tabs }
 import ./counting { Document, Tabs }
 import ./edit_forms { BadEdit, Form }
@@ -145,7 +146,7 @@ fn run_convert_from(file: cli.File, name: Str, places: [Text], options: ConvertO
   source = read_convention("--from", name, options.widths)
   target = read_convention("--to", options.target, options.widths)
   document = read_document(file, options.widths)
-  commands.convert_all(document, source, target, read_places(places))
+  convert_all(document, source, target, read_places(places))
 }
 
 fn run_convert_from_samples(
