@@ -7,7 +7,7 @@ import ./testing/model { Few, Model, ShortText, nameable }
 import ./testing/pins
 import ./testing/runs { expect_answers, json_edit, list_of, run_on }
 import ./testing/texts { Piece, joined, text_of }
-import ./testing/tools { DrawnSamples, draw_tool, names_tried, usual_tab_names }
+import ./testing/tools { DrawnSamples, draw_tool, names_tried }
 
 type FewPieces = List<Piece> where it.size <= 2
 data DrawnEdit { at: u8, removed: Few, inserted: FewPieces }
@@ -274,65 +274,4 @@ test "detect singles out every tool that it tries, given enough samples" with sc
   } else {
     expect named == "{tool}\n"
   }
-}
-
-test "with no --tabs, a search runs as if the usual settings were listed in order" (
-  pieces: ShortText,
-  drawn: DrawnSamples,
-) with scenarios {
-  text = "\t{text_of(pieces)}"
-  tool = draw_tool(text, drawn)
-  list = list_of(tool.samples)
-  asked = tool.model.valid_places()
-  listed = usual_tab_names.words().map(setting => "--tabs {setting}").join(" ")
-  for command in ["detect text list", "convert text --from-samples list --to byte"] {
-    expect run_on(text, list, command, asked) == run_on(text, list, "{command} {listed}", asked)
-  }
-}
-
-test "converting from samples agrees with convert --from each name that detect prints" (
-  pieces: ShortText,
-  has_bom: Bool,
-  drawn: DrawnSamples,
-  target: Convention,
-) with scenarios {
-  text = (if has_bom { "\u{feff}" } else { "" }) + text_of(pieces)
-  tool = draw_tool(text, drawn)
-  list = list_of(tool.samples)
-  asked = tool.model.places_and_near_misses()
-
-  command = "convert text --to {nameable(target).name()}"
-  detected = run_on(text, list, "detect text list")
-  by_hand = detected.stdout.lines().map(name => {
-    run_on(text, "", "{command} --from {name}", asked).stdout.lines().map(line => "{line}")
-  })
-
-  outcome = run_on(text, list, "{command} --from-samples list", asked)
-  lines = outcome.stdout.lines()
-  expect outcome.stderr == detected.stdout + detected.stderr and lines.size == asked.size
-  for index, place in asked {
-    expect lines[index]
-      == if tool.has_range_sample() or place.end is none {
-        merged(by_hand.map(output => output[index]))
-      } else {
-        "{place}\t-\tambiguous: no sample shows how ranges end"
-      }
-  }
-
-  expect outcome.exit_code == if lines.any(line => line.count("\t") > 1) { 1 } else { 0 }
-}
-
-// Makes one line of those that several conventions give for a place, as NOTES.md describes.
-fn merged(lines: [Text]) -> Text {
-  rows = lines.map(line => line.split('\t').map(field => "{field}"))
-  answers = Set.of(rows.filter(row => row[1] != "-").map(row => row[1])).keys()
-  reasons = Set.of(rows.filter(row => row[1] == "-").map(row => row[2])).keys()
-  wrong_forms = reasons.filter(reason => reason.contains("wrong form"))
-  refusals = reasons.filter(reason => not wrong_forms.has(reason) or reason == wrong_forms[0])
-  if answers.size == 1 and refusals.is_empty() {
-    return lines.first_where(line => line.contains("inexact")) else lines[0]
-  }
-
-  label = if answers.is_empty() { "" } else { "ambiguous: " }
-  "{rows[0][0]}\t-\t{label}{(answers + refusals).join("; or ")}"
 }

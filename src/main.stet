@@ -5,8 +5,9 @@ import system
 import ./batches { Overlap }
 import ./candidates { Search, usual_tab_settings }
 import ./changes { Side }
-import ./commands { Carrying, NoFit }
+import ./commands { Carrying }
 import ./commands/converting { convert_all }
+import ./commands/from_samples { NoFit, convert_from_samples }
 import ./convention { Convention, parse_tabs }
 import ./counting { Document, Tabs }
 import ./edit_forms { BadEdit, Form }
@@ -159,7 +160,7 @@ fn run_convert_from_samples(
   target = read_convention("--to", options.target, options.widths)
   document = read_document(file, options.widths)
   search = read_search(sample_file, tabs, options.widths)
-  commands.convert_from_samples(document, search, target, read_places(places))
+  convert_from_samples(document, search, target, read_places(places))
 }
 
 fn run_carry(file: cli.File, edits: cli.File, places: [Text], options: CarryOptions) -> Report {
