@@ -7,7 +7,6 @@ import ./testing/model { Few, Model, ShortText, nameable }
 import ./testing/pins
 import ./testing/runs { expect_answers, json_edit, list_of, run_on }
 import ./testing/texts { Piece, joined, text_of }
-import ./testing/tools { DrawnSamples, draw_tool, names_tried }
 
 type FewPieces = List<Piece> where it.size <= 2
 data DrawnEdit { at: u8, removed: Few, inserted: FewPieces }
@@ -227,51 +226,4 @@ test "a batch is refused just if it has an overlap, and the edits that are named
   command = "carry text list --batches --from {nameable(convention).name()}"
   outcome = run_on(text, list_of(edits.map(pair => pair.0)), command)
   expect if refusals.is_empty() { outcome == CommandResult {} } else { refusals.has(outcome) }
-}
-
-test "detect finds a drawn tool, and names just the conventions that the model says fit" (
-  pieces: ShortText,
-  has_bom: Bool,
-  drawn: DrawnSamples,
-) with scenarios {
-  text = (if has_bom { "\u{feff}" } else { "" }) + text_of(pieces)
-  tool = draw_tool(text, drawn)
-  tried = names_tried(text, tool.has_range_sample(), tool.has_line_ending_sample())
-  expected = tried.filter(name => {
-    other = Model(text, Convention.parse(name))
-    tool.samples.all(sample => other.explains(sample.place, sample.chars))
-  })
-
-  outcome = run_on(text, list_of(tool.samples), "detect text list")
-  named = outcome.stdout.lines().map(name => "{name}")
-  expect outcome.exit_code == 0 and named.sorted() == expected.sorted()
-
-  // The tool is named without the options that these samples can't show.
-  shown = if tool.has_range_sample() { tool.name[..] } else { tool.name.cut_text(",end").0 }
-  hides_crlf = tool.name.starts_with("line") and not tool.has_line_ending_sample()
-  expect named.has(if hides_crlf { shown.replace(",crlf=1", "") } else { shown })
-}
-
-test "detect singles out every tool that it tries, given enough samples" with scenarios {
-  // The last tab starts just past a stop in every unit, which tells stops from fixed tabs.
-  text = "\u{feff}a\té語\r\n\ta\t😀b"
-  chars = text.char_list()
-  tool = each(names_tried(text, true))
-  model = Model(text, Convention.parse(tool))
-
-  // Only a sample at the byte order mark tells utf16 from utf16@1,bom=0.
-  var samples = List<Excerpt>()
-  for start, char in chars {
-    span = Span { start, end: if start == 0 { none } else { start + 1 } }
-    samples.push(Excerpt { number: 0, place: try model.write(span), chars: [char] })
-  }
-
-  // The table gives a byte order mark no width, so bom=0 can't show in columns.
-  named = run_on(text, list_of(samples), "detect text list").stdout
-  if tool.contains("column") {
-    expect named.lines().has(tool)
-    expect named.replace(",bom=0", "") == "{tool}\n".replace(",bom=0", "").repeat(2)
-  } else {
-    expect named == "{tool}\n"
-  }
 }

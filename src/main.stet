@@ -7,6 +7,7 @@ import ./candidates { Search, usual_tab_settings }
 import ./changes { Side }
 import ./commands { Carrying }
 import ./commands/converting { convert_all }
+import ./commands/detecting { detect_all }
 import ./commands/from_samples { NoFit, convert_from_samples }
 import ./convention { Convention, parse_tabs }
 import ./counting { Document, Tabs }
@@ -187,7 +188,7 @@ fn run_detect(file: cli.File, sample_file: cli.File, options: DetectOptions) -> 
   tabs = read_tabs(options.tabs)
   document = read_document(file, options.widths)
   search = read_search(sample_file, tabs, options.widths)
-  commands.detect_all(document, search)
+  detect_all(document, search)
 }
 
 fn read_tabs(settings: [Text]) -> List<Tabs> {

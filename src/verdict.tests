@@ -1,5 +1,5 @@
 import ./candidates { usual_tab_settings }
-import ./commands { detect_all }
+import ./commands/detecting { detect_all }
 import ./locator { Span }
 import ./testing/model { Model }
 import ./testing/texts { document_of }

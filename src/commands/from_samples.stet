@@ -1,6 +1,5 @@
 // The convert command, for places whose convention --from-samples has to work out.
 import ../candidates { Search, has_a_range, is_in_scope, overlooks_crlf, plain_form_reads_alike }
-import ../commands { Detection, are_fitting, find_conventions, is_fitting }
 import ../convention { Convention }
 import ../convert { Answer }
 import ../counting { Document }
@@ -8,6 +7,7 @@ import ../detect { explains_all, true_convention_is_found }
 import ../places { Place }
 import ../readings { Readings, converts_to, is_unsettled }
 import ../report { Report }
+import ./detecting { Detection, are_fitting, find_conventions, is_fitting }
 
 // No convention explains every sample, and the remarks say why.
 pub data NoFit { remarks: List<Text> }
