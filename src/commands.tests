@@ -2,7 +2,9 @@
 // model's.
 import server/scenarios { CommandResult }
 import ./changes { Change }
+import ./edit_forms { Form }
 import ./excerpts { Excerpt }
+import ./locator { Span }
 import ./testing/model { Few, Model, ShortText, nameable }
 import ./testing/pins
 import ./testing/runs { expect_answers, json_edit, list_of, run_on }
