@@ -5,7 +5,7 @@ import system
 import ./batches { Overlap }
 import ./candidates { Search, usual_tab_settings }
 import ./changes { Side }
-import ./commands { Carrying }
+import ./commands/carrying { Carrying, carry_all }
 import ./commands/converting { convert_all }
 import ./commands/detecting { detect_all }
 import ./commands/from_samples { NoFit, convert_from_samples }
@@ -175,7 +175,7 @@ fn run_carry(file: cli.File, edits: cli.File, places: [Text], options: CarryOpti
   {
     edits_in = given else edit_list.default_convention(document, source)
     how = Carrying { source, edits_in, target, side: options.side }
-    commands.carry_all(document, how, edit_list, wanted)
+    carry_all(document, how, edit_list, wanted)
   } catch e {
     fail match e {
       BadEdit(bad) => bad_edit(edits.text(), bad)

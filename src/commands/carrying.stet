@@ -1,16 +1,16 @@
-// What each command does, once its inputs have been read.
-import ./batches { Batch }
-import ./changes { Side, carry }
-import ./convention { Convention }
-import ./counting { Document }
-import ./edit_forms { Notation }
-import ./edit_lists { EditList }
-import ./editing { are_batches_for, is_after, make_edits }
-import ./fates { add_fate }
-import ./locator { Locator }
-import ./meaning { reads_as }
-import ./places { Place }
-import ./report { Report, explain }
+// The carry command.
+import ../batches { Batch }
+import ../changes { Side, carry }
+import ../convention { Convention }
+import ../counting { Document }
+import ../edit_forms { Notation }
+import ../edit_lists { EditList }
+import ../editing { are_batches_for, is_after, make_edits }
+import ../fates { add_fate }
+import ../locator { Locator }
+import ../meaning { reads_as }
+import ../places { Place }
+import ../report { Report, explain }
 
 pub data Carrying { source: Convention, edits_in: Convention, target: Convention, side: Side }
 
