@@ -1,4 +1,6 @@
 // What edits do to the places in a text.
+part proofs/one_edit
+
 import ./batches {
   Batch, ends_keep_order, overlap, passes_by, previous_is_parted_first, stays_beside_its_text,
 }
@@ -169,49 +171,5 @@ proof fn journey_keeps_text(journey: Journey, chars: [Char], count: Int) {
       journey.ends_after(count - 1),
       journey.side,
     )
-  }
-}
-
-// One edit loses a position only if it's inside the replaced text. Otherwise the position still has
-// all the same text on one side of it.
-pub proof fn position_keeps_its_text(chars: [Char], batch: Batch, boundary: Size, side: Side) {
-  require batch.changes.size <= 1 and batch.fits(chars.size) and boundary <= chars.size
-
-  spec edited = batch.applied_to(chars)
-  spec span = Span { start: boundary, end: none }
-  claim if batch.first_to_split(span) is none {
-    moved = batch.carry_span(span, side).start
-    0 <= moved <= edited.size
-      and ((batch.changes.all(change => boundary <= change.start)
-          and edited[..moved] == chars[..boundary])
-        or (batch.changes.all(change => boundary >= change.end)
-          and edited[moved..] == chars[boundary..]))
-  } else {
-    batch.changes.any(change => change.start < boundary < change.end)
-  }
-}
-
-// One edit never turns a range around, and the range covers the same text unless the edit is said
-// to alter it. If it's said to, the text does differ, unless the edit put back just what it
-// removed.
-pub proof fn range_keeps_its_text(chars: [Char], batch: Batch, start: Size, end: Size, side: Side) {
-  require batch.changes.size <= 1 and batch.fits(chars.size) and start <= end <= chars.size
-
-  spec edited = batch.applied_to(chars)
-  spec span = Span { start, end }
-  claim if batch.first_to_split(span) is none {
-    moved = batch.carry_span(span, side)
-    moved.end is some(moved_end)
-      and 0 <= moved.start <= moved_end <= edited.size
-      and if start == end or batch.first_to_alter(start, end) is none {
-        edited[moved.start..moved_end] == chars[start..end]
-      } else {
-        edited[moved.start..moved_end] != chars[start..end]
-          or batch.changes.any(change => chars.slice(change.start, change.end) == change.inserted)
-      }
-  } else {
-    batch.changes.any(change => {
-      change.start < start < change.end or change.start < end < change.end
-    })
   }
 }
