@@ -1,7 +1,9 @@
 // Converts a place from one convention to another.
+part proofs/round_trips
+
 import ./counting { counts_everything }
 import ./locator { Locator, Span, prefers_every_span }
-import ./places { Place, Position }
+import ./places { Place }
 
 // An answer is inexact if its convention gives it to several places, and reads it as another one.
 pub data Answer { place: Place, is_exact: Bool }
@@ -50,37 +52,4 @@ pub fn express(target: Locator, span: Span) -> Answer {
 
 pub spec fn is_answer_for(target: Locator, answer: Answer, span: Span) -> Bool {
   target.names_span(answer.place, span) and answer.is_exact == target.prefers_span(span)
-}
-
-// In any two conventions, an answer that isn't marked inexact converts back to what was given.
-pub proof fn exact_answer_converts_back(source: Locator, target: Locator, place: Place) {
-  require identical(source.ruler.document, target.ruler.document)
-  claim if convert(source, target, place) returns there {
-    if there.is_exact {
-      convert(target, source, there.place) == Answer { place, is_exact: true }
-    }
-  }
-}
-
-// Writes a position or a range, and converts it there and back. Bytes, sixteen-bit units and
-// characters always come back exactly, in any text.
-pub fn converts_back(source: Locator, target: Locator, span: Span) -> Bool {
-  proved require identical(source.ruler.document, target.ruler.document)
-  proved require span.fits(source.ruler.last_boundary())
-
-  // The empty range at the start of the text has no inclusive end.
-  spec has_a_name =
-    span.end != 0 or (source.numbering.end == :after and target.numbering.end == :after)
-  claim if has_a_name
-      and counts_everything(source.ruler.counting)
-      and counts_everything(target.ruler.counting) {
-    succeeds and result
-  }
-
-  proof prefers_every_span(source, span)
-  proof prefers_every_span(target, span)
-  place = source.write(span)
-  there = convert(source, target, place)
-  back = convert(target, source, there.place)
-  there.is_exact and back.is_exact and back.place == place
 }

@@ -1,6 +1,14 @@
 import ./convention { Convention }
 import ./testing/texts { Piece, document_of, text_of }
 
+// Writes a position or a range, and converts it there and back.
+fn converts_back(source: Locator, target: Locator, span: Span) -> Bool {
+  place = source.write(span)
+  there = convert(source, target, place)
+  back = convert(target, source, there.place)
+  there.is_exact and back.is_exact and back.place == place
+}
+
 test "bytes, sixteen-bit units and characters convert back at every boundary" (
   pieces: List<Piece>,
 ) {
