@@ -1,10 +1,13 @@
 // What edits do to the places in a text.
-part proofs/one_edit
+part proofs/edit_order, proofs/one_edit
 
 import ./batches {
-  Batch, ends_keep_order, overlap, passes_by, previous_is_parted_first, stays_beside_its_text,
+  Batch, ends_keep_order, has_overlap, overlap, passes_by, previous_is_parted_first,
+  stays_beside_its_text,
 }
-import ./journey { Journey, ends_of, first_splitting }
+import ./journey {
+  Ends, Journey, carried, ends_of, find_parting, first_inside, first_splitting, shifted,
+}
 import ./locator { Span }
 import ./meaning { last_boundary_of }
 

@@ -1,11 +1,6 @@
-// Proves that the order in which a batch's edits are listed doesn't matter. Only claims use this.
-import ./batches { Batch, growth_of, has_overlap, overlap }
-import ./changes { Change, Fate, Side, carry }
-import ./journey {
-  Ends, Journey, carried, find_parting, first_inside, first_splitting, follows, shifted,
-}
-import ./locator { Span }
-import ./meaning { last_boundary_of }
+// Proves that the order in which a batch's edits are listed doesn't matter. Nothing calls the two
+// public lemmas, which are here to be proved.
+part of changes
 
 // However each batch is listed, a place goes to the same boundaries, with the same kind of warning.
 pub proof fn order_moves_no_place(span: Span, a: List<Batch>, b: List<Batch>, side: Side) {
