@@ -29,6 +29,8 @@ pub type Search {
   claim @has_line_ending_sample == any sample in @samples { may_touch_line_ending(sample.chars) }
 
 pub fn Search.new(take samples: List<Excerpt>, tabs: [Tabs], has_widths: Bool) -> Search {
+  claim result.samples == old samples
+
   has_range_sample = samples.any(sample => sample.place.end is not none)
   has_line_ending_sample = samples.any(sample => may_touch_line_ending(sample.chars))
   Search { samples, tabs, has_widths, has_range_sample, has_line_ending_sample }
