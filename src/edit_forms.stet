@@ -1,5 +1,5 @@
-// The two forms that a list of edits can be written in. The form decides which edits are valid,
-// since json_edits.stet has rules of its own, and what messages call them.
+// The two forms that a list of edits can be written in. The form decides what messages call an
+// edit. It also decides which edits are valid, since JSON has the extra rules in json_edits.stet.
 import ./convention { Convention }
 
 // `label` comes before an edit's number after its file's name, and `phrase` does in a sentence.

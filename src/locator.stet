@@ -1,8 +1,8 @@
 // Reads and writes positions and ranges in one convention, for one text.
 import ./convention { Convention, Numbering }
 import ./counting {
-  Counting, Document, Mark, counts_everything, is_mark_of, is_preferred, line_at, marks_rise,
-  offset_at, only_one_is_preferred, share_a_mark,
+  Document, Mark, counts_everything, is_preferred, line_at, marks_rise, offset_at,
+  only_one_is_preferred, share_a_mark,
 }
 import ./meaning { last_boundary_of, last_counted, nothing_counted_between }
 import ./places { Place, Position }

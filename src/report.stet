@@ -1,7 +1,7 @@
 // Words the tool's answers.
 import ./convert { Answer }
 import ./locator { Locator, Problem }
-import ./places { Place, Position }
+import ./places { Place }
 import ./ruler { Miss }
 import ./widths { code_name }
 

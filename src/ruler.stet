@@ -1,7 +1,6 @@
 // Goes from a boundary to its mark and back, without walking the whole text each time.
 import ./counting {
-  Counting, Document, Mark, counts_everything, is_mark_of, is_preferred, line_at, marks_rise,
-  offset_at, share_a_mark,
+  Counting, Document, Mark, is_mark_of, is_preferred, line_at, marks_rise, offset_at, share_a_mark,
 }
 
 // A ruler keeps the mark of every 32nd boundary, so it's small, and a long line costs no extra.

@@ -67,7 +67,7 @@ pub fn Model.answer(self, span: Span, take warnings: List<Text> = []) -> Text {
   if warnings.is_empty() { "{place}" } else { "{place}\t{warnings.join("; ")}" }
 }
 
-// Shortens the explanations in a command's output. main.tests checks their words.
+// Shortens the explanations in a command's output. The worked examples check their words.
 pub fn summarize(output: Str) -> List<Text> {
   output.lines().map(line => {
     if line.cut_text("inexact") is (before, some(_)) { return "{before}inexact" }
