@@ -31,6 +31,7 @@ pub fn collect(
   var reader = Locator(document, sources.first() else return found)
   writer = Locator(document, target)
   for done, source in sources {
+    // Switching conventions never changes the text, which is what lets `writer` serve them all.
     invariant identical(reader.ruler.document, document) and found.size == places.size
     invariant every at, asked in places {
       found[at].are_of(document, sources[..done], target, asked)
